@@ -1,0 +1,58 @@
+// Finds the directions that a list of vectors spans, one at a time. This is a QR decomposition by
+// Householder reflections, in which the caller chooses the pivots.
+
+import math
+import ./algebra { add_scaled, length }
+
+// A unit vector counts as a new direction only if it's further than this from the earlier ones.
+pub const tolerance = 1e-9
+
+// A leftover this small is rounding error. It's set to zero, so that a large quality can't magnify
+// it into a direction of its own.
+const noise = 1e-12
+
+// The first `rank` entries of a row are its coordinates along the directions found so far. The rest
+// are the part that those directions don't reach, and `leftovers` has that part's length.
+pub type Frame {
+  pub readonly rows: List<List<F64>>,
+  pub readonly leftovers: List<F64>,
+  pub readonly rank: Size,
+}
+
+// The rows must all be of one size, and no longer than 1.
+pub fn Frame.new(take rows: List<List<F64>>) -> Frame {
+  leftovers = rows.map(row => length(row))
+  Frame { rows, leftovers, rank: 0 }
+}
+
+// Makes one row's leftover the next direction, by reflecting all the rows so that it lies along the
+// next coordinate. That keeps every length and angle.
+pub fn Frame.add_direction(edit self, pivot: Int) {
+  require @leftovers[pivot] > 0.0
+
+  var mirror = copy @rows[pivot][@rank..]
+  mirror[0] += @leftovers[pivot].copysign(mirror[0])
+  factor = -2.0 / math.dot(mirror, mirror)
+  for at in 0..@rows.size {
+    if @leftovers[at] == 0.0 { continue }
+    edit rest = @rows[at][@rank..]
+    add_scaled(edit rest, factor * math.dot(rest, mirror), mirror)
+    @leftovers[at] = length(rest[1..])
+    if at == pivot or @leftovers[at] <= noise {
+      rest[1..].fill(0.0)
+      @leftovers[at] = 0.0
+    }
+  }
+
+  @rank += 1
+}
+
+// Adds directions until each of the first `count` rows is within the tolerance of them. Taking the
+// longest leftover each time keeps rounding errors from growing.
+pub fn Frame.span_first(edit self, count: Size) {
+  for _ in 0..count {
+    pivot = @leftovers[..count].find_max_by(leftover => leftover) else return
+    if @leftovers[pivot] <= tolerance { return }
+    @add_direction(pivot)
+  }
+}

@@ -1,0 +1,28 @@
+// Makes small pools that are hard on the arithmetic.
+
+import random
+import ./model { Whole }
+
+// Returns up to 7 items, with many twins, near twins, sums of other items and zeros.
+pub fn awkward_items(edit rng: random.Rng) -> List<Whole> {
+  width = rng.between(0, 5)
+  spread = [0.0, 1.0, 1.0, 8.0, 30.0, 300.0][rng.below(6)]
+  var wholes = List<Whole>()
+  for _ in 0..rng.between(0, 7) {
+    quality = if rng.chance(0.08) { 0.0 } else { 10.0.pow(spread * (2.0 * rng.float() - 1.0)) }
+    fresh = List.filled_by(width, _ => rng.between(-3, 3))
+    plain = wholes.map(whole => whole.features).filter(row => row.all(n => n.abs() <= 3))
+    a = rng.choice(plain) else fresh
+    b = rng.choice(plain) else fresh
+    features = match rng.below(8) {
+      0 => a
+      1 => List.filled_by(width, at => a[at] - 2 * b[at])
+      2 => List.filled_by(width, at => 100 * a[at] + fresh[at])
+      else => fresh
+    }
+
+    wholes.push(Whole { quality, features })
+  }
+
+  wholes
+}

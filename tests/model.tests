@@ -1,0 +1,60 @@
+// A slow model of the process, written from its definition. It looks at every subset, works out
+// volumes exactly in big integers, and calls none of the package's code.
+
+import big { Integer }
+import variety { Item }
+
+// An item whose features are whole numbers.
+pub data Whole { quality: F64, features: List<Int> }
+
+pub fn as_items(wholes: [Whole]) -> List<Item> {
+  wholes.map(whole => Item { quality: whole.quality, features: whole.features.map(n => F64(n)) })
+}
+
+fn dot(a: [Int], b: [Int]) -> Integer {
+  var total = Integer.from_int(0)
+  for at, n in a { total = total.add(Integer.from_int(n).mul_int(b[at])) }
+  total
+}
+
+// Expands along the first row.
+fn determinant(matrix: [List<Integer>]) -> Integer {
+  top = matrix.first() else return Integer.from_int(1)
+  var total = Integer.from_int(0)
+  for column, entry in top {
+    minor = matrix[1..].map(row => row[..column].list() + row[column + 1..].list())
+    term = entry.mul(determinant(minor))
+    total = if column % 2 == 0 { total.add(term) } else { total.sub(term) }
+  }
+
+  total
+}
+
+// Returns the squared volume of the vectors, once each is scaled to a length of 1.
+fn squared_volume(vectors: [List<Int>]) -> F64 {
+  if vectors.any(vector => vector.size < vectors.size) { return 0.0 }
+  volume = determinant(vectors.map(a => vectors.map(b => dot(a, b))))
+  if volume.is_zero() { return 0.0 }
+  var lengths = Integer.from_int(1)
+  for vector in vectors { lengths = lengths.mul(dot(vector, vector)) }
+  volume.divide_to_float(lengths) else panic("it's at most 1")
+}
+
+pub data Subset { members: List<Int>, log_weight: F64 }
+
+// Returns each subset that has a chance of being drawn.
+pub fn possible_subsets(wholes: [Whole]) -> List<Subset> {
+  var subsets = List<Subset>()
+  for mask in 0..(1 << wholes.size) {
+    members = List.filled_by(wholes.size, at => at).filter(at => ((mask >> at) & 1) == 1)
+    if members.any(at => wholes[at].quality == 0.0) { continue }
+    volume = squared_volume(members.map(at => wholes[at].features))
+    if volume == 0.0 { continue }
+    log_weight = volume.ln() + members.sum(at => 2.0 * wholes[at].quality.ln())
+    subsets.push(Subset { members, log_weight })
+  }
+
+  subsets
+}
+
+pub fn largest_size(subsets: [Subset]) -> Int? { subsets.map(subset => subset.members.size).max() }

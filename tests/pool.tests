@@ -1,0 +1,43 @@
+import random
+import variety { Item, Pool }
+import ./cases
+import ./model
+
+fn item(take features: List<F64>, quality: F64 = 1.0) -> Item { Item { quality, features } }
+
+test "a bad number is refused, and its item is named" {
+  good = item([1.0, 0.0])
+  bad = each(F64.nan(), F64.infinity(), -F64.infinity())
+  expect Pool.new([good, item([0.0, 1.0], bad)]) fails :bad_quality(1)
+  expect Pool.new([good, item([0.0, 1.0], -0.5)]) fails :bad_quality(1)
+  expect Pool.new([good, good, item([0.0, bad])]) fails :bad_feature(2)
+  expect Pool.new([good, item([1.0])]) fails :wrong_feature_count(1)
+}
+
+test "items that span no volume add nothing to the largest size" {
+  expect Pool.new([]).largest_size() == 0
+  expect Pool.new([item([])]).largest_size() == 0
+  expect Pool.new([item([0.0, 0.0]), item([1.0, 0.0], 0.0), item([0.0, 1.0])]).largest_size() == 1
+}
+
+test "rounding error isn't taken for a direction, but a small real difference is" {
+  tenths = [item([0.1, 0.2, 0.3]), item([0.4, 0.5, 0.6]), item([0.7, 0.8, 0.9])]
+  expect Pool.new(tenths).largest_size() == 2
+  expect Pool.new([item([1.0, 0.0]), item([1.0, 1e-8])]).largest_size() == 2
+  expect Pool.new([item([1.0, 0.0]), item([1.0, 1e-10])]).largest_size() == 1
+}
+
+test "features and qualities can be as large or as small as a float" {
+  scale = each(5e-324, F64.max_value())
+  quality = each(5e-324, F64.max_value())
+  pool = Pool.new([item([scale, scale], quality), item([1.0, 1.0]), item([1.0, 0.0])])
+  expect pool.largest_size() == 2
+  expect Pool.new([item([scale, scale], quality), item([1.0, 0.0])]).largest_size() == 2
+}
+
+test "the largest size is that of the largest subset with any volume" (seed: Int) {
+  var rng = random.new(seed)
+  wholes = cases.awkward_items(edit rng)
+  pool = Pool.new(model.as_items(wholes))
+  expect pool.largest_size() == model.largest_size(model.possible_subsets(wholes))
+}
