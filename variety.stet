@@ -8,6 +8,8 @@ pub module
 
 import ./numerics/algebra
 import ./numerics/frame { Frame }
+import ./numerics/mixture
+import ./numerics/spectrum { Mode }
 
 // An item is never drawn if its quality is 0 or its features are all 0, since it spans no volume.
 pub data Item { quality: F64, features: List<F64> }
@@ -29,15 +31,26 @@ PoolError is Shown {
 }
 
 // Items that are ready to be drawn from. Making a pool is the slow part, so keep it for many draws.
-pub type Pool { pub readonly items: List<Item>, rank: Size }
+pub type Pool {
+  pub readonly items: List<Item>,
+  candidates: List<Int>,  // The items that a draw may choose. A mode has an entry for each.
+  modes: List<Mode>,
+}
 
 pub fn Pool.new(take items: List<Item>) -> Pool fails PoolError {
   check_items(items)
 
-  usable = items.filter(item => item.quality > 0.0)
-  var frame = Frame.new(usable.map(item => algebra.unit(item.features)))
-  frame.span_first(usable.size)
-  Pool { items, rank: frame.rank }
+  candidates = List.filled_by(items.size, at => at).filter(at => items[at].quality > 0.0)
+  modes = spectrum.modes(frame_of(items, candidates), candidates.map(at => items[at].quality))
+  Pool { items, candidates, modes }
+}
+
+// Returns a frame with a row for each candidate, and a coordinate for each direction that they
+// span. Qualities play no part in this, so they can't change the largest size.
+fn frame_of(items: [Item], candidates: [Int]) -> Frame {
+  var frame = Frame.new(candidates.map(at => algebra.unit(items[at].features)))
+  frame.span_first(candidates.size)
+  frame.flattened()
 }
 
 fn check_items(items: [Item]) fails PoolError {
@@ -49,4 +62,18 @@ fn check_items(items: [Item]) fails PoolError {
 }
 
 // The most items that one draw can have, which is the number of directions that the features span.
-pub fn Pool.largest_size(self) -> Int { @rank }
+pub fn Pool.largest_size(self) -> Int { @modes.size }
+
+// Returns each item's chance of being in a draw. They add up to the average size of a draw.
+pub fn Pool.chances(self) -> List<F64> {
+  mode_chances = mixture.free_chances(@modes)
+  var chances = List.filled(@items.size, 0.0)
+  for index, mode in @modes {
+    for row, at in @candidates {
+      // Rounding can take a certain item's total just past 1.
+      chances[at] = min(chances[at] + mode_chances[index] * mode.shape[row] * mode.shape[row], 1.0)
+    }
+  }
+
+  chances
+}

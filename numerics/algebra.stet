@@ -27,3 +27,27 @@ pub fn unit(vector: [F64]) -> List<F64> {
 
   scaled
 }
+
+// Removes from `vector` its part along each of the `basis` vectors, which are perpendicular and of
+// length 1. Returns how much of each was removed.
+pub fn remove_parts(edit vector: [F64], basis: [List<F64>]) -> List<F64> {
+  var parts = List.filled(basis.size, 0.0)
+
+  // The second pass removes what rounding left behind in the first.
+  for _ in 0..2 {
+    for at, direction in basis {
+      part = math.dot(vector, direction)
+      add_scaled(edit vector, -part, direction)
+      parts[at] += part
+    }
+  }
+
+  parts
+}
+
+// Returns the sum of each vector times its factor. The vectors have `size` entries each.
+pub fn combine(vectors: [List<F64>], factors: [F64], size: Size) -> List<F64> {
+  var total = List.filled(size, 0.0)
+  for at, vector in vectors { add_scaled(edit total, factors[at], vector) }
+  total
+}

@@ -56,3 +56,9 @@ pub fn Frame.span_first(edit self, count: Size) {
     @add_direction(pivot)
   }
 }
+
+// Returns a new frame of the rows' coordinates, without their leftovers.
+pub fn Frame.flattened(take self) -> Frame {
+  for edit row in @rows { row.truncate(@rank) }
+  Frame.new(take @rows)
+}

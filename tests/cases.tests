@@ -1,6 +1,7 @@
-// Makes small pools that are hard on the arithmetic.
+// Helpers that the tests share.
 
 import random
+import variety { Item }
 import ./model { Whole }
 
 // Returns up to 7 items, with many twins, near twins, sums of other items and zeros.
@@ -25,4 +26,11 @@ pub fn awkward_items(edit rng: random.Rng) -> List<Whole> {
   }
 
   wholes
+}
+
+pub fn item(take features: List<F64>, quality: F64 = 1.0) -> Item { Item { quality, features } }
+
+pub fn expect_near(actual: [F64], expected: [F64], tolerance: F64 = 1e-10) {
+  expect actual.size == expected.size
+  for at, value in actual { expect (value - expected[at]).abs() <= tolerance }
 }

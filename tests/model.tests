@@ -58,3 +58,19 @@ pub fn possible_subsets(wholes: [Whole]) -> List<Subset> {
 }
 
 pub fn largest_size(subsets: [Subset]) -> Int? { subsets.map(subset => subset.members.size).max() }
+
+// Returns each subset's chance of being drawn, if the draw is one of these.
+pub fn subset_chances(subsets: [Subset]) -> List<F64> {
+  top = subsets.map(subset => subset.log_weight).max() else return []
+  weights = subsets.map(subset => (subset.log_weight - top).exp())
+  weights.map(weight => weight / weights.sum())
+}
+
+pub fn item_chances(subsets: [Subset], item_count: Size) -> List<F64> {
+  var chances = List.filled(item_count, 0.0)
+  for index, chance in subset_chances(subsets) {
+    for at in subsets[index].members { chances[at] += chance }
+  }
+
+  chances
+}

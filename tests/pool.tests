@@ -1,9 +1,7 @@
 import random
-import variety { Item, Pool }
-import ./cases
+import variety { Pool }
+import ./cases { item }
 import ./model
-
-fn item(take features: List<F64>, quality: F64 = 1.0) -> Item { Item { quality, features } }
 
 test "a bad number is refused, and its item is named" {
   good = item([1.0, 0.0])

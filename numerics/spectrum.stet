@@ -1,0 +1,125 @@
+// Finds the eigenvalues and eigenvectors of the kernel, which is the matrix of dot products between
+// the items' vectors. The kernel itself is never built, since it would be as wide as the item count
+// and would round away any item whose quality is far below the best.
+//
+// The method is pivoted QR and then one-sided Jacobi rotations, which finds even the smallest
+// eigenvalues accurately (Demmel and others, "Computing the singular value decomposition with high
+// relative accuracy", 1999).
+
+import math
+import ./algebra { combine, divide, length, remove_parts }
+import ./frame { Frame }
+
+// An eigenvalue and its eigenvector, which has a length of 1 and an entry for each of the frame's
+// rows. Eigenvalues are squares of qualities, so only their logarithms are sure to fit in a float.
+pub data Mode { log_strength: F64, shape: List<F64> }
+
+// A column of a matrix whose rows are the items' vectors, divided by a scale of its own.
+type Column { log_scale: F64, entries: List<F64> }
+
+// Two columns count as perpendicular once the cosine of their angle is below this.
+const max_cosine = 1e-14
+
+// Returns a mode for each direction that's left in the frame, which has a row for each quality.
+pub fn modes(take frame: Frame, qualities: [F64]) -> List<Mode> {
+  columns = weighted_columns(frame, qualities)
+  (basis, small) = shorten(columns)
+  perpendicular(small).map(column => {
+    size = length(column.entries)
+    shape = combine(basis, column.entries.map(entry => entry / size), qualities.size)
+    Mode { log_strength: 2.0 * (column.log_scale + size.ln()), shape }
+  })
+}
+
+// Takes each direction from the row whose leftover times its quality is longest, and scales the
+// column by that. So each column has a 1 in its pivot's row and nothing larger, and later columns
+// have a 0 there.
+fn weighted_columns(take frame: Frame, qualities: [F64]) -> List<Column> {
+  logs = qualities.map(quality => quality.ln())
+  var columns = List<Column>()
+  loop {
+    log_lengths = List.filled_by(logs.size, row => logs[row] + frame.leftovers[row].ln())
+    pivot = log_lengths.find_max_by(log_length => log_length) else break
+    if frame.leftovers[pivot] == 0.0 { break }
+
+    at = frame.rank
+    frame.add_direction(pivot)
+    entries = List.filled_by(qualities.size, row => {
+      // A row that's used up may be so much better than the pivot that their ratio overflows.
+      ratio = frame.rows[row][at] / frame.rows[pivot][at]
+      if ratio == 0.0 { 0.0 } else { ratio * (qualities[row] / qualities[pivot]) }
+    })
+
+    columns.push(Column { log_scale: log_lengths[pivot], entries })
+  }
+
+  columns
+}
+
+// Returns a basis for the columns, and the columns in that basis. They then have an entry for each
+// direction and not for each item, which makes them much cheaper to rotate.
+fn shorten(take columns: List<Column>) -> (List<List<F64>>, List<Column>) {
+  count = columns.size
+  var basis = List<List<F64>>(), small = List<Column>()
+
+  // Starting from the last, each column's 1 is where the basis has only zeros, so none vanishes.
+  while columns.pop() is some(column) {
+    var direction = column.entries
+    var entries = remove_parts(edit direction, basis)
+    size = length(direction)
+    divide(edit direction, size)
+    basis.push(direction)
+    entries.push(size)
+    entries.grow_to(count, 0.0)
+    small.push(Column { log_scale: column.log_scale, entries })
+  }
+
+  small.reverse()
+  (basis, small)
+}
+
+// Rotates pairs of columns until all are perpendicular, which leaves the kernel as it was. The
+// columns have to be in order of falling scale.
+fn perpendicular(take columns: List<Column>) -> List<Column> {
+  var squares = columns.map(column => math.dot(column.entries, column.entries))
+
+  // It converges quadratically, in about 10 sweeps.
+  for _ in 0..100 {
+    var is_done = true
+    for second in 1..columns.size {
+      for first in 0..second {
+        overlap = math.dot(columns[first].entries, columns[second].entries)
+        if overlap.abs() <= max_cosine * squares[first].sqrt() * squares[second].sqrt() { continue }
+        is_done = false
+        columns.edit_two(first, second, (edit a, edit b) => {
+          rotate(edit a, edit b, squares[first], squares[second], overlap)
+          squares[first] = math.dot(a.entries, a.entries)
+          squares[second] = math.dot(b.entries, b.entries)
+        })
+      }
+    }
+
+    if is_done { return columns }
+  }
+
+  panic("the Jacobi rotations didn't converge")
+}
+
+// Makes two columns perpendicular, given their entries' dot products. This is Jacobi's rotation
+// with its tangent divided by the ratio of the scales, so that it still works if that ratio rounds
+// to 0.
+simd fn rotate(edit a: Column, edit b: Column, a_square: F64, b_square: F64, overlap: F64) {
+  require a.entries.size == b.entries.size
+
+  ratio = (b.log_scale - a.log_scale).exp()
+  gap = (ratio * ratio * b_square - a_square) / (2.0 * overlap)
+  slope = 1.0 / (gap + gap.hypot(ratio).copysign(gap))
+  cosine = 1.0 / (slope * ratio).hypot(1.0)
+  into_a = cosine * slope * ratio * ratio
+  into_b = cosine * slope
+  for at in 0..a.entries.size {
+    (x, y) = (a.entries[at], b.entries[at])
+    a.entries[at] = cosine * x - into_a * y
+    b.entries[at] = cosine * y + into_b * x
+  }
+}

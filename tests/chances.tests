@@ -1,0 +1,29 @@
+import random
+import variety { Pool }
+import ./cases { expect_near, item }
+import ./model
+
+test "an item that's unlike the rest has odds of its quality squared" {
+  pool = Pool.new([item([5.0, 0.0], 1.0), item([0.0, 0.1], 3.0), item([0.0, 0.0], 9.0)])
+  expect_near(pool.chances(), [0.5, 0.9, 0.0])
+}
+
+test "twins share one chance" {
+  pool = Pool.new([item([1.0, 2.0], 1.0), item([1.0, 2.0], 2.0)])
+  expect_near(pool.chances(), [1.0 / 6.0, 4.0 / 6.0])
+}
+
+test "rounding error in very good twins doesn't crowd out an ordinary item" {
+  twin = item([0.1, 0.7, 0.3], each(1e20, F64.max_value()))
+  pool = Pool.new([twin, twin, item([0.7, -0.1, 0.0])])
+  expect_near(pool.chances(), [0.5, 0.5, 0.5])
+}
+
+test "chances match a sum over every subset" (seed: Int) {
+  var rng = random.new(seed)
+  for _ in 0..20 {
+    wholes = cases.awkward_items(edit rng)
+    expected = model.item_chances(model.possible_subsets(wholes), wholes.size)
+    expect_near(Pool.new(model.as_items(wholes)).chances(), expected)
+  }
+}
