@@ -6,9 +6,11 @@
 
 pub module
 
+import random
 import ./numerics/algebra
 import ./numerics/frame { Frame }
 import ./numerics/mixture
+import ./numerics/projection { Projection }
 import ./numerics/spectrum { Mode }
 
 // An item is never drawn if its quality is 0 or its features are all 0, since it spans no volume.
@@ -26,6 +28,20 @@ PoolError is Shown {
       :bad_quality(item) => "item {item} needs a finite quality of 0 or more"
       :bad_feature(item) => "item {item} has a feature that isn't finite"
       :wrong_feature_count(item) => "item {item} doesn't have the same number of features as item 0"
+    }
+  }
+}
+
+// Why a list of random numbers was refused.
+pub type NumbersError =
+  | too_few_numbers(Int)  // It holds how many are needed.
+  | bad_number(Int)       // It holds the position of one that isn't at least 0 and less than 1.
+
+NumbersError is Shown {
+  fn text(self) -> Text {
+    match self {
+      :too_few_numbers(needed) => "a draw needs {needed} random numbers"
+      :bad_number(at) => "random number {at} has to be at least 0 and less than 1"
     }
   }
 }
@@ -76,4 +92,46 @@ pub fn Pool.chances(self) -> List<F64> {
   }
 
   chances
+}
+
+// Draws a subset, and returns its items' positions in rising order.
+pub fn Pool.draw(self, edit rng: random.Rng) -> List<Int> {
+  @subset_for(List.filled_by(@numbers_needed(), _ => rng.float()))
+}
+
+// How many random numbers `draw_with` needs.
+pub fn Pool.numbers_needed(self) -> Int { 2 * @modes.size }
+
+// Like `draw`, but with random numbers of your own, which should be independent and spread evenly
+// from 0 up to 1. The same numbers give the same subset.
+pub fn Pool.draw_with(self, numbers: [F64]) -> List<Int> fails NumbersError {
+  if numbers.size < @numbers_needed() { fail :too_few_numbers(@numbers_needed()) }
+  if numbers.find_where(number => not (0.0 <= number < 1.0)) is some(at) { fail :bad_number(at) }
+  @subset_for(numbers)
+}
+
+// There's a number for each mode, and then one for each pick.
+fn Pool.subset_for(self, numbers: [F64]) -> List<Int> {
+  chosen = mixture.choose_freely(@modes, numbers)
+  var projection = Projection.new(@modes, chosen, @candidates.size), subset = List<Int>()
+  var picks = 0
+  while picks < chosen.size {
+    row = projection.propose(numbers[@modes.size + picks])
+    at = @candidates[row]
+
+    // A twin of an earlier pick has no weight, but we don't leave that rule to rounding.
+    if can_join(@items, subset, at) {
+      projection.pick(row)
+      subset.push(at)
+      picks += 1
+    }
+
+    projection.rule_out(row)
+  }
+
+  subset.sorted()
+}
+
+fn can_join(items: [Item], subset: [Int], at: Int) -> Bool {
+  subset.all(other => other != at and items[other].features != items[at].features)
 }

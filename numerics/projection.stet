@@ -1,0 +1,50 @@
+// The second half of a draw is to pick one row for each chosen mode. A row's entries in those modes
+// make a vector, and its weight is the squared distance of that from the rows picked so far (Hough
+// and others, "Determinantal processes and independence", 2006).
+
+import math
+import ./algebra { add_scaled, divide, length, remove_parts }
+import ./spectrum { Mode }
+
+// A weight this small can't be told from rounding error, so its row is never picked. The weights
+// add up to the number of picks that are left, so this bounds the chance that a row loses.
+const negligible = 1e-13
+
+pub type Projection { shapes: List<[F64]>, weights: List<F64>, picked: List<List<F64>> }
+
+pub fn Projection.new(modes: [Mode], chosen: [Int], row_count: Size) -> Projection {
+  var shapes = List<[F64]>(), weights = List.filled(row_count, 0.0)
+  for index in chosen {
+    shapes.push(modes[index].shape)
+    for row, entry in modes[index].shape { weights[row] += entry * entry }
+  }
+
+  Projection { shapes, weights, picked: [] }
+}
+
+// Returns a row, with a chance in proportion to its weight, given a random number from 0 to 1.
+pub fn Projection.propose(self, number: F64) -> Int {
+  var left = number * math.sum(@weights)
+  for row, weight in @weights {
+    left -= weight
+    if left < 0.0 and weight > negligible { return row }
+  }
+
+  // Rounding can leave a little over when the number is close to 1.
+  @weights.find_last_where(weight => weight > negligible) else panic("a mode is left, but no row")
+}
+
+// Picks a row, which lowers the weights of the rows that are like it, and takes its own to 0.
+pub fn Projection.pick(edit self, row: Int) {
+  var direction = @shapes.map(shape => shape[row])
+  _ = remove_parts(edit direction, @picked)
+  divide(edit direction, length(direction))
+
+  var overlaps = List.filled(@weights.size, 0.0)
+  for index, shape in @shapes { add_scaled(edit overlaps, direction[index], shape) }
+  for at, overlap in overlaps { @weights[at] -= overlap * overlap }
+  @picked.push(direction)
+}
+
+// Keeps a row from being proposed again.
+pub fn Projection.rule_out(edit self, row: Int) { @weights[row] = 0.0 }

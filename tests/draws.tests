@@ -1,0 +1,51 @@
+import random
+import variety { Pool }
+import ./cases { item }
+import ./model { Subset }
+
+// Expects only these subsets to be drawn, each about as often as the model says.
+fn expect_frequencies(subsets: [Subset], draw: fn() -> List<Int>) {
+  draw_count = 2_000
+  var counts = List.filled(subsets.size, 0)
+  for _ in 0..draw_count {
+    drawn = draw()
+    index = subsets.find_where(subset => subset.members == drawn) else panic("{drawn} can't be")
+    counts[index] += 1
+  }
+
+  for index, chance in model.subset_chances(subsets) {
+    expected = chance * F64(draw_count)
+    expect (F64(counts[index]) - expected).abs() <= 5.0 * (expected * (1.0 - chance)).sqrt() + 3.0
+  }
+}
+
+// Returns random numbers of which many are at the ends of their range.
+fn edgy_numbers(edit rng: random.Rng, count: Size) -> List<F64> {
+  List.filled_by(count, _ => [0.0, 1.0.nextafter(0.0), rng.float()][rng.below(3)])
+}
+
+test "subsets of free size come up in proportion to their squared volumes" {
+  var rng = random.new(each(0..40))
+  wholes = cases.awkward_items(edit rng)
+  pool = Pool.new(model.as_items(wholes))
+  expect_frequencies(model.possible_subsets(wholes), () => pool.draw(edit rng))
+}
+
+test "no random numbers give a subset without volume" (seed: Int) {
+  var rng = random.new(seed)
+  wholes = cases.awkward_items(edit rng)
+  pool = Pool.new(model.as_items(wholes))
+  subsets = model.possible_subsets(wholes)
+  for _ in 0..50 {
+    drawn = pool.draw_with(edgy_numbers(edit rng, pool.numbers_needed()))
+    expect subsets.any(subset => subset.members == drawn)
+  }
+}
+
+test "a list of random numbers is refused if it's short or has one out of range" {
+  pool = Pool.new([item([1.0])])
+  expect pool.draw_with([0.4, 0.0]) == [0]
+  expect pool.draw_with([0.6, 0.0, 0.5]) == []
+  expect pool.draw_with([0.4]) fails :too_few_numbers(2)
+  expect pool.draw_with([0.4, each(1.0, -0.1, F64.nan())]) fails :bad_number(1)
+}
