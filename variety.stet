@@ -32,6 +32,18 @@ PoolError is Shown {
   }
 }
 
+// Why a size was refused. Each case holds the nearest size that's possible.
+pub type SizeError = too_large(Int) | too_small(Int)
+
+SizeError is Shown {
+  fn text(self) -> Text {
+    match self {
+      :too_large(largest) => "the features support a size of at most {largest}"
+      :too_small(smallest) => "the size has to be at least {smallest}"
+    }
+  }
+}
+
 // Why a list of random numbers was refused.
 pub type NumbersError =
   | too_few_numbers(Int)  // It holds how many are needed.
@@ -80,9 +92,18 @@ fn check_items(items: [Item]) fails PoolError {
 // The most items that one draw can have, which is the number of directions that the features span.
 pub fn Pool.largest_size(self) -> Int { @modes.size }
 
-// Returns each item's chance of being in a draw. They add up to the average size of a draw.
-pub fn Pool.chances(self) -> List<F64> {
-  mode_chances = mixture.free_chances(@modes)
+// Returns how many items a draw of this size has to pick, or none if its size is free.
+fn Pool.pick_count(self, size: Int?) -> Int? fails SizeError {
+  fixed = try size
+  if fixed > @largest_size() { fail :too_large(@largest_size()) }
+  if fixed < 0 { fail :too_small(0) }
+  fixed
+}
+
+// Returns each item's chance of being in a draw of this size, or of free size if there's none. They
+// add up to the average size of a draw.
+pub fn Pool.chances(self, size: Int? = none) -> List<F64> fails SizeError {
+  mode_chances = mixture.chances(@modes, @pick_count(size))
   var chances = List.filled(@items.size, 0.0)
   for index, mode in @modes {
     for row, at in @candidates {
@@ -94,9 +115,11 @@ pub fn Pool.chances(self) -> List<F64> {
   chances
 }
 
-// Draws a subset, and returns its items' positions in rising order.
-pub fn Pool.draw(self, edit rng: random.Rng) -> List<Int> {
-  @subset_for(List.filled_by(@numbers_needed(), _ => rng.float()))
+// Draws a subset of this size, or of free size if there's none, and returns its items' positions in
+// rising order.
+pub fn Pool.draw(self, edit rng: random.Rng, size: Int? = none) -> List<Int> fails SizeError {
+  count = @pick_count(size)
+  @subset_for(count, List.filled_by(@numbers_needed(), _ => rng.float()))
 }
 
 // How many random numbers `draw_with` needs.
@@ -104,15 +127,20 @@ pub fn Pool.numbers_needed(self) -> Int { 2 * @modes.size }
 
 // Like `draw`, but with random numbers of your own, which should be independent and spread evenly
 // from 0 up to 1. The same numbers give the same subset.
-pub fn Pool.draw_with(self, numbers: [F64]) -> List<Int> fails NumbersError {
-  if numbers.size < @numbers_needed() { fail :too_few_numbers(@numbers_needed()) }
-  if numbers.find_where(number => not (0.0 <= number < 1.0)) is some(at) { fail :bad_number(at) }
-  @subset_for(numbers)
+pub fn Pool.draw_with(self, numbers: [F64], size: Int? = none) -> List<Int>
+    fails SizeError | NumbersError {
+  count = @pick_count(size)
+  if numbers.size < @numbers_needed() { fail NumbersError.too_few_numbers(@numbers_needed()) }
+  if numbers.find_where(number => not (0.0 <= number < 1.0)) is some(at) {
+    fail NumbersError.bad_number(at)
+  }
+
+  @subset_for(count, numbers)
 }
 
 // There's a number for each mode, and then one for each pick.
-fn Pool.subset_for(self, numbers: [F64]) -> List<Int> {
-  chosen = mixture.choose_freely(@modes, numbers)
+fn Pool.subset_for(self, count: Int?, numbers: [F64]) -> List<Int> {
+  chosen = mixture.choose(@modes, count, numbers)
   var projection = Projection.new(@modes, chosen, @candidates.size), subset = List<Int>()
   var picks = 0
   while picks < chosen.size {

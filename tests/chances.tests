@@ -23,7 +23,17 @@ test "chances match a sum over every subset" (seed: Int) {
   var rng = random.new(seed)
   for _ in 0..20 {
     wholes = cases.awkward_items(edit rng)
-    expected = model.item_chances(model.possible_subsets(wholes), wholes.size)
-    expect_near(Pool.new(model.as_items(wholes)).chances(), expected)
+    subsets = model.possible_subsets(wholes)
+    pool = Pool.new(model.as_items(wholes))
+    expect_near(pool.chances(), model.item_chances(subsets, wholes.size))
+    for size in 0..=pool.largest_size() {
+      expect_near(pool.chances(size), model.item_chances(model.of_size(subsets, size), wholes.size))
+    }
   }
+}
+
+test "look-alikes lose chance to an item that's different" {
+  pool = Pool.new([item([1.0, 0.0]), item([1.0, 0.0]), item([1.0, 0.0]), item([0.0, 1.0])])
+  expect_near(pool.chances(size: 1), [0.25, 0.25, 0.25, 0.25])
+  expect_near(pool.chances(size: 2), [1.0 / 3.0, 1.0 / 3.0, 1.0 / 3.0, 1.0])
 }

@@ -1,5 +1,5 @@
 import random
-import variety { Pool }
+import variety { Pool, SizeError }
 import ./cases { item }
 import ./model { Subset }
 
@@ -31,6 +31,16 @@ test "subsets of free size come up in proportion to their squared volumes" {
   expect_frequencies(model.possible_subsets(wholes), () => pool.draw(edit rng))
 }
 
+test "subsets of a fixed size come up in proportion to their squared volumes" {
+  var rng = random.new(each(0..40))
+  wholes = cases.awkward_items(edit rng)
+  pool = Pool.new(model.as_items(wholes))
+  subsets = model.possible_subsets(wholes)
+  for size in 0..=pool.largest_size() {
+    expect_frequencies(model.of_size(subsets, size), () => pool.draw(edit rng, size))
+  }
+}
+
 test "no random numbers give a subset without volume" (seed: Int) {
   var rng = random.new(seed)
   wholes = cases.awkward_items(edit rng)
@@ -39,6 +49,10 @@ test "no random numbers give a subset without volume" (seed: Int) {
   for _ in 0..50 {
     drawn = pool.draw_with(edgy_numbers(edit rng, pool.numbers_needed()))
     expect subsets.any(subset => subset.members == drawn)
+
+    size = rng.between(0, pool.largest_size())
+    fixed = pool.draw_with(edgy_numbers(edit rng, pool.numbers_needed()), size)
+    expect model.of_size(subsets, size).any(subset => subset.members == fixed)
   }
 }
 
@@ -48,4 +62,22 @@ test "a list of random numbers is refused if it's short or has one out of range"
   expect pool.draw_with([0.6, 0.0, 0.5]) == []
   expect pool.draw_with([0.4]) fails :too_few_numbers(2)
   expect pool.draw_with([0.4, each(1.0, -0.1, F64.nan())]) fails :bad_number(1)
+}
+
+test "a size that's too large is refused with the largest size, which works" {
+  pool = Pool.new([item([1.0, 0.0, 0.0]), item([0.0, 1.0, 0.0]), item([1.0, 1.0, 0.0])])
+  var rng = random.new(1)
+  size = each(3, 4, Int.max_value())
+  expect pool.draw(edit rng, size) fails :too_large(2)
+  expect pool.draw_with([0.5; 4], size) fails SizeError.too_large(2)
+  expect pool.chances(size) fails :too_large(2)
+  expect pool.draw(edit rng, size: 2).size == 2
+  expect pool.draw(edit rng, size: each(-1, Int.min_value())) fails :too_small(0)
+}
+
+test "a very poor item is drawn when the size can't be reached without it" {
+  twin = item([0.1, 0.7, 0.3], F64.max_value())
+  pool = Pool.new([twin, twin, item([0.3, 0.3, 0.9], 5e-324)])
+  var rng = random.new(each(0..20))
+  expect pool.draw(edit rng, size: 2) is [0 | 1, 2]
 }

@@ -57,6 +57,10 @@ pub fn possible_subsets(wholes: [Whole]) -> List<Subset> {
   subsets
 }
 
+pub fn of_size(subsets: [Subset], size: Int) -> List<Subset> {
+  subsets.filter(subset => subset.members.size == size)
+}
+
 pub fn largest_size(subsets: [Subset]) -> Int? { subsets.map(subset => subset.members.size).max() }
 
 // Returns each subset's chance of being drawn, if the draw is one of these.
