@@ -13,7 +13,7 @@ import ./numerics/mixture
 import ./numerics/projection { Projection }
 import ./numerics/spectrum { Mode }
 
-// An item is never drawn if its quality is 0 or its features are all 0, since it spans no volume.
+// An item spans no volume, and so is never chosen, if its quality is 0 or its features are all 0.
 pub data Item { quality: F64, features: List<F64> }
 
 // Why a pool couldn't be made. Each case holds the position of an item.
@@ -21,6 +21,9 @@ pub type PoolError =
   | bad_quality(Int)          // It's negative, infinite or not a number.
   | bad_feature(Int)          // One is infinite or not a number.
   | wrong_feature_count(Int)  // It differs from the first item's.
+  | no_such_item(Int)         // It's required or banned, but isn't a position in the list.
+  | required_and_banned(Int)
+  | required_too_alike(Int)  // Its features are all 0, or a mix of the other required items'.
 
 PoolError is Shown {
   fn text(self) -> Text {
@@ -28,6 +31,10 @@ PoolError is Shown {
       :bad_quality(item) => "item {item} needs a finite quality of 0 or more"
       :bad_feature(item) => "item {item} has a feature that isn't finite"
       :wrong_feature_count(item) => "item {item} doesn't have the same number of features as item 0"
+      :no_such_item(item) => "there's no item {item}"
+      :required_and_banned(item) => "item {item} is both required and banned"
+      :required_too_alike(item) =>
+        "item {item}'s features add no direction to the other required items'"
     }
   }
 }
@@ -61,24 +68,54 @@ NumbersError is Shown {
 // Items that are ready to be drawn from. Making a pool is the slow part, so keep it for many draws.
 pub type Pool {
   pub readonly items: List<Item>,
-  candidates: List<Int>,  // The items that a draw may choose. A mode has an entry for each.
+  pub readonly required: List<Int>,  // These have no repeats.
+  pub readonly banned: List<Int>,
+  candidates: List<Int>,  // The items that a draw may add. A mode has an entry for each.
   modes: List<Mode>,
 }
 
-pub fn Pool.new(take items: List<Item>) -> Pool fails PoolError {
+// Draws from the pool are as if we drew from all the items, again and again, until the subset had
+// every required item and no banned one. A required item's quality makes no difference, even if 0.
+pub fn Pool.new(take items: List<Item>, required: [Int] = [], banned: [Int] = []) -> Pool
+    fails PoolError {
   check_items(items)
 
-  candidates = List.filled_by(items.size, at => at).filter(at => items[at].quality > 0.0)
-  modes = spectrum.modes(frame_of(items, candidates), candidates.map(at => items[at].quality))
-  Pool { items, candidates, modes }
+  var is_free = List.filled(items.size, true), kept = List<Int>()
+  for at in banned {
+    if not (0 <= at < items.size) { fail :no_such_item(at) }
+    is_free[at] = false
+  }
+
+  for at in required {
+    if not (0 <= at < items.size) { fail :no_such_item(at) }
+    if kept.has(at) { continue }
+    if not is_free[at] { fail :required_and_banned(at) }
+    if not can_join(items, kept, at) { fail :required_too_alike(at) }
+    is_free[at] = false
+    kept.push(at)
+  }
+
+  candidates =
+    List.filled_by(items.size, at => at).filter(at => is_free[at] and items[at].quality > 0.0)
+  modes = modes_of(items, kept, candidates)
+  Pool { items, required: kept, banned, candidates, modes }
 }
 
-// Returns a frame with a row for each candidate, and a coordinate for each direction that they
-// span. Qualities play no part in this, so they can't change the largest size.
-fn frame_of(items: [Item], candidates: [Int]) -> Frame {
-  var frame = Frame.new(candidates.map(at => algebra.unit(items[at].features)))
-  frame.span_first(candidates.size)
-  frame.flattened()
+// Returns the modes of what the candidates' vectors add to the span of the required ones.
+fn modes_of(items: [Item], required: [Int], candidates: [Int]) -> List<Mode> fails PoolError {
+  // The directions are settled first, without the qualities, so those can't change the largest
+  // size.
+  var whole = Frame.new((required + candidates).map(at => algebra.unit(items[at].features)))
+  _ = whole.span_first(whole.rows.size)
+
+  var frame = whole.flattened()
+  pivots = frame.span_first(required.size)
+  for row, at in required {
+    if not pivots.has(row) { fail :required_too_alike(at) }
+  }
+
+  frame.remove_first(required.size)
+  spectrum.modes(frame, candidates.map(at => items[at].quality))
 }
 
 fn check_items(items: [Item]) fails PoolError {
@@ -89,15 +126,17 @@ fn check_items(items: [Item]) fails PoolError {
   }
 }
 
-// The most items that one draw can have, which is the number of directions that the features span.
-pub fn Pool.largest_size(self) -> Int { @modes.size }
+// The most items that one draw can have, counting the required ones. It's the number of directions
+// that are spanned by the features of the items that can appear.
+pub fn Pool.largest_size(self) -> Int { @required.size + @modes.size }
 
-// Returns how many items a draw of this size has to pick, or none if its size is free.
+// Returns how many items a draw of this size adds to the required ones, or none if its size is
+// free.
 fn Pool.pick_count(self, size: Int?) -> Int? fails SizeError {
   fixed = try size
   if fixed > @largest_size() { fail :too_large(@largest_size()) }
-  if fixed < 0 { fail :too_small(0) }
-  fixed
+  if fixed < @required.size { fail :too_small(@required.size) }
+  fixed - @required.size
 }
 
 // Returns each item's chance of being in a draw of this size, or of free size if there's none. They
@@ -112,6 +151,7 @@ pub fn Pool.chances(self, size: Int? = none) -> List<F64> fails SizeError {
     }
   }
 
+  for at in @required { chances[at] = 1.0 }
   chances
 }
 
@@ -141,13 +181,13 @@ pub fn Pool.draw_with(self, numbers: [F64], size: Int? = none) -> List<Int>
 // There's a number for each mode, and then one for each pick.
 fn Pool.subset_for(self, count: Int?, numbers: [F64]) -> List<Int> {
   chosen = mixture.choose(@modes, count, numbers)
-  var projection = Projection.new(@modes, chosen, @candidates.size), subset = List<Int>()
+  var projection = Projection.new(@modes, chosen, @candidates.size), subset = copy @required
   var picks = 0
   while picks < chosen.size {
     row = projection.propose(numbers[@modes.size + picks])
     at = @candidates[row]
 
-    // A twin of an earlier pick has no weight, but we don't leave that rule to rounding.
+    // A twin of an item in the subset has no weight, but we don't leave that rule to rounding.
     if can_join(@items, subset, at) {
       projection.pick(row)
       subset.push(at)

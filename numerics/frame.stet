@@ -5,7 +5,7 @@ import math
 import ./algebra { add_scaled, length }
 
 // A unit vector counts as a new direction only if it's further than this from the earlier ones.
-pub const tolerance = 1e-9
+const tolerance = 1e-9
 
 // A leftover this small is rounding error. It's set to zero, so that a large quality can't magnify
 // it into a direction of its own.
@@ -47,14 +47,22 @@ pub fn Frame.add_direction(edit self, pivot: Int) {
   @rank += 1
 }
 
-// Adds directions until each of the first `count` rows is within the tolerance of them. Taking the
-// longest leftover each time keeps rounding errors from growing.
-pub fn Frame.span_first(edit self, count: Size) {
-  for _ in 0..count {
-    pivot = @leftovers[..count].find_max_by(leftover => leftover) else return
-    if @leftovers[pivot] <= tolerance { return }
+// Adds directions until each of the first `count` rows is within the tolerance of them, and returns
+// the rows that they came from. Taking the longest leftover each time keeps rounding errors small.
+pub fn Frame.span_first(edit self, count: Size) -> List<Int> {
+  var pivots = List<Int>()
+  while @leftovers[..count].find_max_by(leftover => leftover) is some(pivot) {
+    if @leftovers[pivot] <= tolerance { break }
     @add_direction(pivot)
+    pivots.push(pivot)
   }
+
+  pivots
+}
+
+pub fn Frame.remove_first(edit self, count: Size) {
+  @rows.remove_range(0, count)
+  @leftovers.remove_range(0, count)
 }
 
 // Returns a new frame of the rows' coordinates, without their leftovers.

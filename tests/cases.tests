@@ -1,8 +1,8 @@
 // Helpers that the tests share.
 
 import random
-import variety { Item }
-import ./model { Whole }
+import variety { Item, Pool }
+import ./model { Subset, Whole }
 
 // Returns up to 7 items, with many twins, near twins, sums of other items and zeros.
 pub fn awkward_items(edit rng: random.Rng) -> List<Whole> {
@@ -26,6 +26,21 @@ pub fn awkward_items(edit rng: random.Rng) -> List<Whole> {
   }
 
   wholes
+}
+
+// Returns a pool of awkward items, of which some may be required or banned, and the subsets that
+// the model says it can give.
+pub fn awkward_pool(edit rng: random.Rng) -> (Pool, List<Subset>) {
+  loop {
+    wholes = awkward_items(edit rng)
+    positions = List.filled_by(wholes.size, at => at)
+    required = rng.sample(positions, [0, 0, 1, 2][rng.below(4)])
+    banned = rng.sample(positions, rng.below(2))
+    subsets = model.possible_subsets(wholes, required, banned)
+    if not subsets.is_empty() {
+      return (Pool.new(model.as_items(wholes), required, banned), subsets)
+    }
+  }
 }
 
 pub fn item(take features: List<F64>, quality: F64 = 1.0) -> Item { Item { quality, features } }

@@ -22,12 +22,13 @@ test "rounding error in very good twins doesn't crowd out an ordinary item" {
 test "chances match a sum over every subset" (seed: Int) {
   var rng = random.new(seed)
   for _ in 0..20 {
-    wholes = cases.awkward_items(edit rng)
-    subsets = model.possible_subsets(wholes)
-    pool = Pool.new(model.as_items(wholes))
-    expect_near(pool.chances(), model.item_chances(subsets, wholes.size))
-    for size in 0..=pool.largest_size() {
-      expect_near(pool.chances(size), model.item_chances(model.of_size(subsets, size), wholes.size))
+    (pool, subsets) = cases.awkward_pool(edit rng)
+    expect_near(pool.chances(), model.item_chances(subsets, pool.items.size))
+    for size in pool.required.size..=pool.largest_size() {
+      expect_near(
+        pool.chances(size),
+        model.item_chances(model.of_size(subsets, size), pool.items.size),
+      )
     }
   }
 }
@@ -36,4 +37,16 @@ test "look-alikes lose chance to an item that's different" {
   pool = Pool.new([item([1.0, 0.0]), item([1.0, 0.0]), item([1.0, 0.0]), item([0.0, 1.0])])
   expect_near(pool.chances(size: 1), [0.25, 0.25, 0.25, 0.25])
   expect_near(pool.chances(size: 2), [1.0 / 3.0, 1.0 / 3.0, 1.0 / 3.0, 1.0])
+}
+
+test "a required item is certain, and pushes away the items that are like it" {
+  items = [
+    item([1.0, 0.0], 0.0),
+    item([1.0, 0.0]),
+    item([1.0, 1.0]),
+    item([0.0, 1.0]),
+    item([0.0, 1.0]),
+  ]
+  pool = Pool.new(items, required: [0], banned: [4])
+  expect_near(pool.chances(size: 2), [1.0, 0.0, 1.0 / 3.0, 2.0 / 3.0, 0.0])
 }

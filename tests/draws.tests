@@ -25,32 +25,27 @@ fn edgy_numbers(edit rng: random.Rng, count: Size) -> List<F64> {
 }
 
 test "subsets of free size come up in proportion to their squared volumes" {
-  var rng = random.new(each(0..40))
-  wholes = cases.awkward_items(edit rng)
-  pool = Pool.new(model.as_items(wholes))
-  expect_frequencies(model.possible_subsets(wholes), () => pool.draw(edit rng))
+  var rng = random.new(each(0..100))
+  (pool, subsets) = cases.awkward_pool(edit rng)
+  expect_frequencies(subsets, () => pool.draw(edit rng))
 }
 
 test "subsets of a fixed size come up in proportion to their squared volumes" {
-  var rng = random.new(each(0..40))
-  wholes = cases.awkward_items(edit rng)
-  pool = Pool.new(model.as_items(wholes))
-  subsets = model.possible_subsets(wholes)
-  for size in 0..=pool.largest_size() {
+  var rng = random.new(each(0..100))
+  (pool, subsets) = cases.awkward_pool(edit rng)
+  for size in pool.required.size..=pool.largest_size() {
     expect_frequencies(model.of_size(subsets, size), () => pool.draw(edit rng, size))
   }
 }
 
 test "no random numbers give a subset without volume" (seed: Int) {
   var rng = random.new(seed)
-  wholes = cases.awkward_items(edit rng)
-  pool = Pool.new(model.as_items(wholes))
-  subsets = model.possible_subsets(wholes)
+  (pool, subsets) = cases.awkward_pool(edit rng)
   for _ in 0..50 {
     drawn = pool.draw_with(edgy_numbers(edit rng, pool.numbers_needed()))
     expect subsets.any(subset => subset.members == drawn)
 
-    size = rng.between(0, pool.largest_size())
+    size = rng.between(pool.required.size, pool.largest_size())
     fixed = pool.draw_with(edgy_numbers(edit rng, pool.numbers_needed()), size)
     expect model.of_size(subsets, size).any(subset => subset.members == fixed)
   }
@@ -80,4 +75,14 @@ test "a very poor item is drawn when the size can't be reached without it" {
   pool = Pool.new([twin, twin, item([0.3, 0.3, 0.9], 5e-324)])
   var rng = random.new(each(0..20))
   expect pool.draw(edit rng, size: 2) is [0 | 1, 2]
+}
+
+test "required items count toward the size, and banned ones don't" {
+  items = [item([1.0, 0.0, 0.0]), item([0.0, 1.0, 0.0]), item([0.0, 0.0, 1.0])]
+  pool = Pool.new(items, required: [2, 2], banned: [1, 1])
+  var rng = random.new(1)
+  expect pool.draw(edit rng, size: 0) fails :too_small(1)
+  expect pool.draw(edit rng, size: 1) == [2]
+  expect pool.draw(edit rng, size: 2) == [0, 2]
+  expect pool.draw(edit rng, size: 3) fails :too_large(2)
 }

@@ -43,14 +43,18 @@ fn squared_volume(vectors: [List<Int>]) -> F64 {
 pub data Subset { members: List<Int>, log_weight: F64 }
 
 // Returns each subset that has a chance of being drawn.
-pub fn possible_subsets(wholes: [Whole]) -> List<Subset> {
+pub fn possible_subsets(wholes: [Whole], required: [Int], banned: [Int]) -> List<Subset> {
   var subsets = List<Subset>()
   for mask in 0..(1 << wholes.size) {
     members = List.filled_by(wholes.size, at => at).filter(at => ((mask >> at) & 1) == 1)
-    if members.any(at => wholes[at].quality == 0.0) { continue }
+    if required.any(at => not members.has(at)) or banned.any(at => members.has(at)) { continue }
+
+    // The required items' qualities are a factor of every weight, so they cancel.
+    qualities = members.filter(at => not required.has(at)).map(at => wholes[at].quality)
+    if qualities.has(0.0) { continue }
     volume = squared_volume(members.map(at => wholes[at].features))
     if volume == 0.0 { continue }
-    log_weight = volume.ln() + members.sum(at => 2.0 * wholes[at].quality.ln())
+    log_weight = volume.ln() + qualities.sum(quality => 2.0 * quality.ln())
     subsets.push(Subset { members, log_weight })
   }
 

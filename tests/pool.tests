@@ -33,9 +33,35 @@ test "features and qualities can be as large or as small as a float" {
   expect Pool.new([item([scale, scale], quality), item([1.0, 0.0])]).largest_size() == 2
 }
 
+test "required and banned items have to exist, and can't be both" {
+  items = [item([1.0, 0.0]), item([0.0, 1.0])]
+  missing = each(-1, 2)
+  expect Pool.new(items, required: [0, missing]) fails :no_such_item(missing)
+  expect Pool.new(items, banned: [0, missing]) fails :no_such_item(missing)
+  expect Pool.new(items, required: [0, 1], banned: [1]) fails :required_and_banned(1)
+}
+
+test "required items that span no volume together are refused" {
+  items =
+    [[1.0, 0.0], [1.0, -0.0], [0.0, 0.0], [0.0, 1.0], [1.0, 1.0], [-2.0, 0.0]].map(row => item(row))
+  expect Pool.new(items, required: [0, 1]) fails :required_too_alike(1)
+  expect Pool.new(items, required: [2]) fails :required_too_alike(2)
+  expect Pool.new(items, required: [0, 3, 4]) fails :required_too_alike(4)
+  expect Pool.new(items, required: [0, 5]) fails :required_too_alike(5)
+}
+
 test "the largest size is that of the largest subset with any volume" (seed: Int) {
   var rng = random.new(seed)
-  wholes = cases.awkward_items(edit rng)
-  pool = Pool.new(model.as_items(wholes))
-  expect pool.largest_size() == model.largest_size(model.possible_subsets(wholes))
+  for _ in 0..20 {
+    wholes = cases.awkward_items(edit rng)
+    positions = List.filled_by(wholes.size, at => at)
+    required = positions.filter(_ => rng.chance(0.2))
+    banned = positions.filter(at => rng.chance(0.2) and not required.has(at))
+    items = model.as_items(wholes)
+    if model.largest_size(model.possible_subsets(wholes, required, banned)) is some(largest) {
+      expect Pool.new(items, required, banned).largest_size() == largest
+    } else {
+      expect Pool.new(items, required, banned) fails :required_too_alike(_)
+    }
+  }
 }
