@@ -49,3 +49,10 @@ pub fn expect_near(actual: [F64], expected: [F64], tolerance: F64 = 1e-10) {
   expect actual.size == expected.size
   for at, value in actual { expect (value - expected[at]).abs() <= tolerance }
 }
+
+// Expects a count to be within five standard deviations of its mean, with some room for rare
+// events.
+pub fn expect_count(count: Int, tries: Int, chance: F64) {
+  mean = chance * F64(tries)
+  expect (F64(count) - mean).abs() <= 5.0 * (mean * (1.0 - chance)).sqrt() + 3.0
+}

@@ -14,8 +14,7 @@ fn expect_frequencies(subsets: [Subset], draw: fn() -> List<Int>) {
   }
 
   for index, chance in model.subset_chances(subsets) {
-    expected = chance * F64(draw_count)
-    expect (F64(counts[index]) - expected).abs() <= 5.0 * (expected * (1.0 - chance)).sqrt() + 3.0
+    cases.expect_count(counts[index], draw_count, chance)
   }
 }
 

@@ -1,0 +1,91 @@
+// Pools that are too large for the model to list their subsets.
+
+import random
+import variety { Item, Pool }
+import ./cases { expect_near, item }
+
+type Kind = scattered | clustered | one_hot | smooth | staircase | flat
+
+// Returns 120 items of 40 features each.
+fn items_of(kind: Kind, quality_spread: F64, edit rng: random.Rng) -> List<Item> {
+  centers = List.filled_by(5, _ => List.filled_by(40, _ => rng.normal()))
+  List.filled_by(120, row => {
+    (x, y) = (rng.normal(), rng.normal())
+    features = List.filled_by(40, at => match kind {
+      :scattered => rng.normal()
+      :clustered => centers[row % 5][at] + 1e-6 * rng.normal()
+      :one_hot => if at == row % 40 { 1.0 } else { 0.0 }
+      // These two have directions of every strength, down to rounding error.
+      :smooth => (-(F64(at) / 10.0 - F64(row) / 30.0).powi(2)).exp()
+      :staircase => if at < row % 40 { -1.0 } else if at == row % 40 { 1.0 } else { 0.0 }
+      :flat => x * centers[0][at] + y * centers[1][at]
+    })
+
+    item(features, 10.0.pow(quality_spread * (2.0 * rng.float() - 1.0)))
+  })
+}
+
+// The textbook formula for a free size: the chances are 1 less the diagonal of the inverse of L +
+// I.
+fn textbook_chances(items: [Item]) -> List<F64> {
+  vectors = items.map(item => {
+    length = item.features.sum(x => x * x).sqrt()
+    item.features.map(x => item.quality * x / length)
+  })
+
+  var matrix = vectors.map(a => vectors.map(b => List.filled_by(a.size, at => a[at] * b[at]).sum()))
+  for at in 0..items.size { matrix[at][at] += 1.0 }
+
+  // This is Gauss-Jordan inversion, in place.
+  for step in 0..items.size {
+    pivot = replace(edit matrix[step][step], 1.0)
+    top = matrix[step].map(entry => entry / pivot)
+    for edit row in matrix {
+      factor = replace(edit row[step], 0.0)
+      for at, entry in top { row[at] -= factor * entry }
+    }
+
+    matrix[step] = top
+  }
+
+  List.filled_by(items.size, at => 1.0 - matrix[at][at])
+}
+
+test "chances for a free size match the textbook formula" {
+  var rng = random.new(1)
+  items = items_of(each(Kind.all), each(0.0, 1.0), edit rng)
+  expect_near(Pool.new(items).chances(), textbook_chances(items))
+}
+
+test "qualities never change the largest size, and it can always be drawn" {
+  kind = each(Kind.all)
+  var rng = random.new(1), twin_rng = random.new(1)
+  pool = Pool.new(items_of(kind, each(3.0, 30.0, 300.0), edit rng))
+  largest = Pool.new(items_of(kind, 0.0, edit twin_rng)).largest_size()
+  expect pool.largest_size() == largest
+  expect kind != :flat or largest == 2
+  expect kind is :flat | :smooth | :staircase or largest == 40
+  expect pool.draw(edit rng, largest).size == largest
+  expect pool.chances(largest).sum().is_near(F64(largest), 1e-10)
+}
+
+test "items appear as often as their reported chances" {
+  var rng = random.new(2)
+  pool = Pool.new(items_of(each(Kind.all), 1.0, edit rng), required: [7], banned: [8, 9])
+  size = each(none, some(min(6, pool.largest_size())))
+  draw_count = if size is none { 100 } else { 2_000 }
+  var counts = List.filled(pool.items.size, 0)
+  for _ in 0..draw_count {
+    for at in pool.draw(edit rng, size) { counts[at] += 1 }
+  }
+
+  for at, chance in pool.chances(size) { cases.expect_count(counts[at], draw_count, chance) }
+}
+
+test "scaling every quality leaves a fixed size's chances as they were" {
+  var rng = random.new(3)
+  items = items_of(:scattered, 1.0, edit rng)
+  scale = each(1e-300, 1e300)
+  scaled = items.map(item => Item { ..item, quality: item.quality * scale })
+  expect_near(Pool.new(scaled).chances(size: 20), Pool.new(items).chances(size: 20))
+}
