@@ -73,32 +73,70 @@ pub type Pool {
   candidates: List<Int>,  // The items that a draw may add. A mode has an entry for each.
   modes: List<Mode>,
 }
+  claim is_allowed(@items, @banned, @required)
+  claim every at in @candidates { 0 <= at < @items.size and not @banned.has(at) }
 
 // Draws from the pool are as if we drew from all the items, again and again, until the subset had
 // every required item and no banned one. A required item's quality makes no difference, even if 0.
 pub fn Pool.new(take items: List<Item>, required: [Int] = [], banned: [Int] = []) -> Pool
     fails PoolError {
-  check_items(items)
-
-  var is_free = List.filled(items.size, true), kept = List<Int>()
-  for at in banned {
-    if not (0 <= at < items.size) { fail :no_such_item(at) }
-    is_free[at] = false
+  claim if succeeds {
+    identical(result.items, old items) and result.banned == banned
   }
 
-  for at in required {
+  claim if succeeds {
+    every at: Int { result.required.has(at) == required.has(at) }
+  }
+
+  check_items(items)
+
+  is_banned = banned_flags(banned, items.size)
+  kept = checked_required(items, required, banned)
+
+  var candidates = List<Int>()
+  for at, item in items {
+    if item.quality > 0.0 and not is_banned[at] and not kept.has(at) { candidates.push(at) }
+  }
+
+  modes = modes_of(items, kept, candidates)
+  Pool { items, required: kept, banned, candidates, modes }
+}
+
+fn banned_flags(banned: [Int], item_count: Size) -> List<Bool> fails PoolError {
+  claim if succeeds { result.size == item_count }
+  claim if succeeds {
+    every at in banned { 0 <= at < item_count and result[at] }
+  }
+
+  var is_banned = List.filled(item_count, false)
+  for at in banned {
+    if not (0 <= at < item_count) { fail :no_such_item(at) }
+    is_banned[at] = true
+  }
+
+  is_banned
+}
+
+// Returns the required items without repeats.
+fn checked_required(items: [Item], required: [Int], banned: [Int]) -> List<Int> fails PoolError {
+  claim if succeeds { is_allowed(items, banned, result) }
+  claim if succeeds {
+    every at: Int { result.has(at) == required.has(at) }
+  }
+
+  var kept = List<Int>()
+  for index, at in required {
+    invariant is_allowed(items, banned, kept)
+    invariant every other: Int { kept.has(other) == required[..index].has(other) }
+
     if not (0 <= at < items.size) { fail :no_such_item(at) }
     if kept.has(at) { continue }
-    if not is_free[at] { fail :required_and_banned(at) }
+    if banned.has(at) { fail :required_and_banned(at) }
     if not can_join(items, kept, at) { fail :required_too_alike(at) }
-    is_free[at] = false
     kept.push(at)
   }
 
-  candidates =
-    List.filled_by(items.size, at => at).filter(at => is_free[at] and items[at].quality > 0.0)
-  modes = modes_of(items, kept, candidates)
-  Pool { items, required: kept, banned, candidates, modes }
+  kept
 }
 
 // Returns the modes of what the candidates' vectors add to the span of the required ones.
@@ -142,6 +180,18 @@ fn Pool.pick_count(self, size: Int?) -> Int? fails SizeError {
 // Returns each item's chance of being in a draw of this size, or of free size if there's none. They
 // add up to the average size of a draw.
 pub fn Pool.chances(self, size: Int? = none) -> List<F64> fails SizeError {
+  claim succeeds == @supports(size)
+  claim if succeeds { result.size == @items.size }
+  claim if succeeds {
+    every at in @required { result[at] == 1.0 }
+  }
+
+  claim if succeeds {
+    every at in @banned {
+      if 0 <= at < result.size { result[at] == 0.0 }
+    }
+  }
+
   mode_chances = mixture.chances(@modes, @pick_count(size))
   var chances = List.filled(@items.size, 0.0)
   for index, mode in @modes {
@@ -158,6 +208,13 @@ pub fn Pool.chances(self, size: Int? = none) -> List<F64> fails SizeError {
 // Draws a subset of this size, or of free size if there's none, and returns its items' positions in
 // rising order.
 pub fn Pool.draw(self, edit rng: random.Rng, size: Int? = none) -> List<Int> fails SizeError {
+  claim if succeeds { @is_subset_for(size, result) }
+  claim if size is some(fixed) and fixed > @largest_size() {
+    fails SizeError.too_large(largest) and largest == @largest_size()
+  }
+
+  claim succeeds == @supports(size)
+
   count = @pick_count(size)
   @subset_for(count, List.filled_by(@numbers_needed(), _ => rng.float()))
 }
@@ -169,6 +226,16 @@ pub fn Pool.numbers_needed(self) -> Int { 2 * @modes.size }
 // from 0 up to 1. The same numbers give the same subset.
 pub fn Pool.draw_with(self, numbers: [F64], size: Int? = none) -> List<Int>
     fails SizeError | NumbersError {
+  claim if succeeds { @is_subset_for(size, result) }
+  claim if size is some(fixed) and fixed > @largest_size() {
+    fails SizeError.too_large(largest) and largest == @largest_size()
+  }
+
+  claim succeeds
+    == (@supports(size)
+      and numbers.size >= @numbers_needed()
+      and numbers.all(number => 0.0 <= number < 1.0))
+
   count = @pick_count(size)
   if numbers.size < @numbers_needed() { fail NumbersError.too_few_numbers(@numbers_needed()) }
   if numbers.find_where(number => not (0.0 <= number < 1.0)) is some(at) {
@@ -180,10 +247,19 @@ pub fn Pool.draw_with(self, numbers: [F64], size: Int? = none) -> List<Int>
 
 // There's a number for each mode, and then one for each pick.
 fn Pool.subset_for(self, count: Int?, numbers: [F64]) -> List<Int> {
+  claim is_allowed(@items, @banned, result) and result.is_sorted()
+  claim every at in @required { result.has(at) }
+  claim if count is some(fixed) { result.size == @required.size + fixed }
+  claim result.size <= @largest_size()
+
   chosen = mixture.choose(@modes, count, numbers)
   var projection = Projection.new(@modes, chosen, @candidates.size), subset = copy @required
   var picks = 0
   while picks < chosen.size {
+    invariant subset.size == @required.size + picks and picks <= chosen.size
+    invariant is_allowed(@items, @banned, subset)
+    invariant every at in @required { subset.has(at) }
+
     row = projection.propose(numbers[@modes.size + picks])
     at = @candidates[row]
 
@@ -202,4 +278,27 @@ fn Pool.subset_for(self, count: Int?, numbers: [F64]) -> List<Int> {
 
 fn can_join(items: [Item], subset: [Int], at: Int) -> Bool {
   subset.all(other => other != at and items[other].features != items[at].features)
+}
+
+// The claims above are written in terms of these definitions.
+
+// The subset's items all exist and aren't banned, and none is a repeat or a twin of another.
+pub spec fn is_allowed(items: [Item], banned: [Int], subset: [Int]) -> Bool {
+  (every at in subset { 0 <= at < items.size and not banned.has(at) })
+    and subset.all_distinct(at => at)
+    and every a in subset {
+      every b in subset { a == b or items[a].features != items[b].features }
+    }
+}
+
+pub spec fn Pool.supports(self, size: Int?) -> Bool {
+  if size is some(fixed) { @required.size <= fixed <= @largest_size() } else { true }
+}
+
+// The subset keeps every rule for a draw of this size.
+pub spec fn Pool.is_subset_for(self, size: Int?, subset: [Int]) -> Bool {
+  is_allowed(@items, @banned, subset)
+    and (every at in @required { subset.has(at) })
+    and subset.is_sorted()
+    and if size is some(fixed) { subset.size == fixed } else { subset.size <= @largest_size() }
 }

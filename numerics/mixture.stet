@@ -6,6 +6,9 @@ import ./spectrum { Mode }
 
 // Returns the positions of the chosen modes, using a random number for each mode.
 pub fn choose(modes: [Mode], count: Int?, numbers: [F64]) -> List<Int> {
+  claim result.size <= modes.size
+  claim if count is some(fixed) { result.size == fixed }
+
   if count is some(fixed) {
     choose_exactly(modes, fixed, numbers)
   } else {
@@ -32,10 +35,13 @@ fn choose_freely(modes: [Mode], numbers: [F64]) -> List<Int> {
 
 fn choose_exactly(modes: [Mode], count: Int, numbers: [F64]) -> List<Int> {
   require 0 <= count <= modes.size
+  claim result.size == count
 
   steps = step_chances(modes, count)
   var chosen = List<Int>()
   for index in reverse 0..modes.size {
+    invariant 0 <= count - chosen.size <= index
+
     wanted = count - chosen.size
     if wanted == 0 { break }
     if wanted > index or numbers[index] < steps[index][wanted] { chosen.push(index) }
