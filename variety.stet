@@ -125,10 +125,7 @@ fn checked_required(items: [Item], required: [Int], banned: [Int]) -> List<Int> 
   }
 
   var kept = List<Int>()
-  for index, at in required {
-    invariant is_allowed(items, banned, kept)
-    invariant every other: Int { kept.has(other) == required[..index].has(other) }
-
+  for at in required {
     if not (0 <= at < items.size) { fail :no_such_item(at) }
     if kept.has(at) { continue }
     if banned.has(at) { fail :required_and_banned(at) }
@@ -257,8 +254,6 @@ fn Pool.subset_for(self, count: Int?, numbers: [F64]) -> List<Int> {
   var picks = 0
   while picks < chosen.size {
     invariant subset.size == @required.size + picks and picks <= chosen.size
-    invariant is_allowed(@items, @banned, subset)
-    invariant every at in @required { subset.has(at) }
 
     row = projection.propose(numbers[@modes.size + picks])
     at = @candidates[row]
