@@ -16,3 +16,16 @@
    draw of that size works.
 5. A subset comes up in proportion to its squared volume, however far apart the qualities are.
 6. The chance that's reported for an item is how often it really appears.
+
+## Other rules
+- Features count as a new direction only if, scaled to a length of 1, they're more than 1e-9 from
+  the span of the others. That decides the largest size, and whether required items are too alike.
+- An item whose features are all 0 is never drawn, and can't be required. One with a quality of 0
+  doesn't count toward the largest size, unless it's required.
+- A required item's quality makes no difference to any draw.
+- Naming an item twice as required, or twice as banned, is the same as naming it once. Naming it as
+  both, or naming a position that isn't in the list, is refused.
+- Every item is checked, even a banned one, and all must have the same number of features.
+- A list with no items is allowed, and its only draw is empty.
+- An item isn't picked when its chance at that step is below about 1e-13, which is rounding error.
+- `draw_with` checks any extra numbers, but doesn't use them.
