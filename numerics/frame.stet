@@ -11,18 +11,28 @@ const tolerance = 1e-9
 // it into a direction of its own.
 const noise = 1e-12
 
+// How far rounding may have moved a row.
+const row_error = 1e-14
+
+// A leftover isn't doubted while it's more than this fraction of the row's latest coordinate, which
+// spares most rows a slow test. It's over twice `row_error / tolerance`.
+const sharp_drop = 1e-4
+
 // The first `rank` entries of a row are its coordinates along the directions found so far. The rest
 // are the part that those directions don't reach, and `leftovers` has that part's length.
 pub type Frame {
   pub readonly rows: List<List<F64>>,
   pub readonly leftovers: List<F64>,
+  pub readonly is_doubtful: List<Bool>,  // A row's leftover may be nothing but rounding error.
   pub readonly rank: Size,
+  pivot_rows: List<List<F64>>,  // The coordinates of the row that each direction came from.
 }
 
 // The rows must all be of one size, and no longer than 1.
 pub fn Frame.new(take rows: List<List<F64>>) -> Frame {
   leftovers = rows.map(row => length(row))
-  Frame { rows, leftovers, rank: 0 }
+  is_doubtful = List.filled(rows.size, false)
+  Frame { rows, leftovers, is_doubtful, rank: 0, pivot_rows: [] }
 }
 
 // Makes one row's leftover the next direction, by reflecting all the rows so that it lies along the
@@ -45,6 +55,28 @@ pub fn Frame.add_direction(edit self, pivot: Int) {
   }
 
   @rank += 1
+  @pivot_rows.push(@rows[pivot][..@rank])
+  for at, leftover in @leftovers {
+    if @is_doubtful[at] or not (0.0 < leftover <= sharp_drop * @rows[at][@rank - 1].abs()) {
+      continue
+    }
+
+    @is_doubtful[at] = leftover <= row_error * magnification(@rows[at], @pivot_rows)
+  }
+}
+
+// Returns how much of the pivots' rows it takes to make this row's coordinates. Their errors are
+// magnified that much in its leftover, which is a lot if it lies along the difference of near
+// twins.
+fn magnification(row: [F64], pivot_rows: [List<F64>]) -> F64 {
+  var rest = copy row, total = 0.0
+  for at, pivot_row in reverse pivot_rows {
+    factor = rest[at] / pivot_row[at]
+    add_scaled(edit rest[..at + 1], -factor, pivot_row)
+    total += factor.abs()
+  }
+
+  total
 }
 
 // Adds directions until each of the first `count` rows is within the tolerance of them, and returns
@@ -63,6 +95,7 @@ pub fn Frame.span_first(edit self, count: Size) -> List<Int> {
 pub fn Frame.remove_first(edit self, count: Size) {
   @rows.remove_range(0, count)
   @leftovers.remove_range(0, count)
+  @is_doubtful.remove_range(0, count)
 }
 
 // Returns a new frame of the rows' coordinates, without their leftovers.

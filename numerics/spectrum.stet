@@ -20,6 +20,10 @@ type Column { log_scale: F64, entries: List<F64> }
 // Two columns count as perpendicular once the cosine of their angle is below this.
 const max_cosine = 1e-14
 
+// This is taken off the logarithm of a doubtful leftover's length, which puts it far behind any
+// other, whatever their qualities. Setting it to zero instead could lower the largest size.
+const doubt_penalty = 2_000.0
+
 // Returns a mode for each direction that's left in the frame, which has a row for each quality.
 pub fn modes(take frame: Frame, qualities: [F64]) -> List<Mode> {
   columns = weighted_columns(frame, qualities)
@@ -38,13 +42,20 @@ fn weighted_columns(take frame: Frame, qualities: [F64]) -> List<Column> {
   logs = qualities.map(quality => quality.ln())
   var columns = List<Column>()
   loop {
-    log_lengths = List.filled_by(logs.size, row => logs[row] + frame.leftovers[row].ln())
+    log_lengths = List.filled_by(logs.size, row => {
+      penalty = if frame.is_doubtful[row] { doubt_penalty } else { 0.0 }
+      logs[row] + frame.leftovers[row].ln() - penalty
+    })
+
     pivot = log_lengths.find_max_by(log_length => log_length) else break
     if frame.leftovers[pivot] == 0.0 { break }
 
     at = frame.rank
+    was_doubtful = copy frame.is_doubtful
     frame.add_direction(pivot)
     entries = List.filled_by(qualities.size, row => {
+      if was_doubtful[row] and not was_doubtful[pivot] { return 0.0 }
+
       // A row that's used up may be so much better than the pivot that their ratio overflows.
       ratio = frame.rows[row][at] / frame.rows[pivot][at]
       if ratio == 0.0 { 0.0 } else { ratio * (qualities[row] / qualities[pivot]) }

@@ -19,6 +19,34 @@ test "rounding error in very good twins doesn't crowd out an ordinary item" {
   expect_near(pool.chances(), [0.5, 0.5, 0.5])
 }
 
+// In these two, item 2 is the difference of items 0 and 1, so those three span no volume.
+test "required near twins rule out an item that's a mix of them" {
+  rows = [[3e7, 7e7, 1e7], [3e7 + 1.0, 7e7, 1e7], [1.0, 0.0, 0.0], [3e7, 7e7, 1e7 + 1.0]]
+  pool = Pool.new(rows.map(row => item(row)), required: [0, 1])
+  expect_near(pool.chances(size: 3), [1.0, 1.0, 0.0, 1.0])
+}
+
+test "rounding error in a mix of very good near twins doesn't crowd out an ordinary item" {
+  pool = Pool.new([
+    item([3e5, 7e5, 1e5], 1e30),
+    item([3e5 + 1.0, 7e5, 1e5], 1e30),
+    item([1.0, 0.0, 0.0], 1e15),
+    item([0.0, 0.0, 1.0]),
+  ])
+  expect_near(pool.chances(size: 3), [1.0, 1.0, 0.0, 1.0])
+}
+
+test "an item that's all but a mix of near twins is drawn if the size needs it" {
+  pool = Pool.new([
+    item([1.0, 0.0, 0.0], 1e30),
+    item([1.0, 1e-8, 0.0], 1e30),
+    item([0.0, 1.0, 0.0]),
+    item([0.0, 1.0, 1e-8]),
+  ])
+  expect pool.largest_size() == 3
+  expect_near(pool.chances(size: 3), [1.0, 1.0, 0.0, 1.0])
+}
+
 test "chances match a sum over every subset" (seed: Int) {
   var rng = random.new(seed)
   for _ in 0..20 {
