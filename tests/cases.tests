@@ -56,3 +56,23 @@ pub fn expect_count(count: Int, tries: Int, chance: F64) {
   mean = chance * F64(tries)
   expect (F64(count) - mean).abs() <= 5.0 * (mean * (1.0 - chance)).sqrt() + 3.0
 }
+
+// Expects only these subsets to be drawn, each about as often as the model says.
+pub fn expect_frequencies(subsets: [Subset], draw: fn() -> List<Int>) {
+  draw_count = 2_000
+  var counts = List.filled(subsets.size, 0)
+  for _ in 0..draw_count {
+    drawn = draw()
+    index = subsets.find_where(subset => subset.members == drawn) else panic("{drawn} can't be")
+    counts[index] += 1
+  }
+
+  for index, chance in model.subset_chances(subsets) {
+    expect_count(counts[index], draw_count, chance)
+  }
+}
+
+// Returns random numbers of which many are at the ends of their range.
+pub fn edgy_numbers(edit rng: random.Rng, count: Size) -> List<F64> {
+  List.filled_by(count, _ => [0.0, 1.0.nextafter(0.0), rng.float()][rng.below(3)])
+}

@@ -1,27 +1,7 @@
 import random
 import variety { Pool, SizeError }
-import ./cases { item }
-import ./model { Subset }
-
-// Expects only these subsets to be drawn, each about as often as the model says.
-fn expect_frequencies(subsets: [Subset], draw: fn() -> List<Int>) {
-  draw_count = 2_000
-  var counts = List.filled(subsets.size, 0)
-  for _ in 0..draw_count {
-    drawn = draw()
-    index = subsets.find_where(subset => subset.members == drawn) else panic("{drawn} can't be")
-    counts[index] += 1
-  }
-
-  for index, chance in model.subset_chances(subsets) {
-    cases.expect_count(counts[index], draw_count, chance)
-  }
-}
-
-// Returns random numbers of which many are at the ends of their range.
-fn edgy_numbers(edit rng: random.Rng, count: Size) -> List<F64> {
-  List.filled_by(count, _ => [0.0, 1.0.nextafter(0.0), rng.float()][rng.below(3)])
-}
+import ./cases { edgy_numbers, expect_frequencies, item }
+import ./model
 
 test "subsets of free size come up in proportion to their squared volumes" {
   var rng = random.new(each(0..100))

@@ -40,13 +40,42 @@ fn squared_volume(vectors: [List<Int>]) -> F64 {
   volume.divide_to_float(lengths) else panic("it's at most 1")
 }
 
+// Returns how near one of the vectors is to the span of the others, once each is scaled to a length
+// of 1.
+fn thickness(vectors: [List<Int>]) -> F64 {
+  volume = squared_volume(vectors)
+  if volume == 0.0 { return 0.0 }
+  sides = List.filled_by(
+    vectors.size,
+    at => squared_volume(vectors[..at].list() + vectors[at + 1..].list()),
+  )
+  (volume / (sides.max() else 1.0)).sqrt()
+}
+
+fn every_subset(item_count: Size) -> List<List<Int>> {
+  positions = List.filled_by(item_count, at => at)
+  List.filled_by(1 << item_count, mask => positions.filter(at => ((mask >> at) & 1) == 1))
+}
+
+// Returns the nearest that any item comes to the span of some others, without being in it.
+pub fn narrowest_gap(wholes: [Whole]) -> F64 {
+  gaps = every_subset(wholes.size).map(members => thickness(members.map(at => wholes[at].features)))
+  gaps.filter(gap => gap > 0.0).min() else panic("the empty subset has a thickness of 1")
+}
+
+// Returns the most items that are each further than `gap` from the span of the others.
+pub fn most_apart(wholes: [Whole], gap: F64) -> Int {
+  apart = every_subset(wholes.size)
+    .filter(members => thickness(members.map(at => wholes[at].features)) > gap)
+  apart.map(members => members.size).max() else panic("the empty subset has a thickness of 1")
+}
+
 pub data Subset { members: List<Int>, log_weight: F64 }
 
 // Returns each subset that has a chance of being drawn.
 pub fn possible_subsets(wholes: [Whole], required: [Int], banned: [Int]) -> List<Subset> {
   var subsets = List<Subset>()
-  for mask in 0..(1 << wholes.size) {
-    members = List.filled_by(wholes.size, at => at).filter(at => ((mask >> at) & 1) == 1)
+  for members in every_subset(wholes.size) {
     if required.any(at => not members.has(at)) or banned.any(at => members.has(at)) { continue }
 
     // The required items' qualities are a factor of every weight, so they cancel.
