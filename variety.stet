@@ -178,7 +178,21 @@ fn Pool.pick_count(self, size: Int?) -> Int? fails SizeError {
 // add up to the average size of a draw.
 pub fn Pool.chances(self, size: Int? = none) -> List<F64> fails SizeError {
   claim succeeds == @supports(size)
+  claim if size is some(fixed) and fixed > @largest_size() {
+    fails SizeError.too_large(largest) and largest == @largest_size()
+  }
+
+  claim if size is some(fixed) and fixed < @required.size {
+    fails SizeError.too_small(smallest) and smallest == @required.size
+  }
+
   claim if succeeds { result.size == @items.size }
+
+  // The prover can't follow `exp` and `ln`, so it's only tested that no chance is a NaN.
+  claim if succeeds {
+    every chance in result { 0.0 <= chance <= 1.0 or chance.is_nan() }
+  }
+
   claim if succeeds {
     every at in @required { result[at] == 1.0 }
   }
@@ -194,7 +208,8 @@ pub fn Pool.chances(self, size: Int? = none) -> List<F64> fails SizeError {
   for index, mode in @modes {
     for row, at in @candidates {
       // Rounding can take a certain item's total just past 1.
-      chances[at] = min(chances[at] + mode_chances[index] * mode.shape[row] * mode.shape[row], 1.0)
+      total = chances[at] + mode_chances[index] * mode.shape[row] * mode.shape[row]
+      chances[at] = total.clamp(0.0, 1.0)
     }
   }
 
@@ -208,6 +223,10 @@ pub fn Pool.draw(self, edit rng: random.Rng, size: Int? = none) -> List<Int> fai
   claim if succeeds { @is_subset_for(size, result) }
   claim if size is some(fixed) and fixed > @largest_size() {
     fails SizeError.too_large(largest) and largest == @largest_size()
+  }
+
+  claim if size is some(fixed) and fixed < @required.size {
+    fails SizeError.too_small(smallest) and smallest == @required.size
   }
 
   claim succeeds == @supports(size)
@@ -228,10 +247,22 @@ pub fn Pool.draw_with(self, numbers: [F64], size: Int? = none) -> List<Int>
     fails SizeError.too_large(largest) and largest == @largest_size()
   }
 
+  claim if size is some(fixed) and fixed < @required.size {
+    fails SizeError.too_small(smallest) and smallest == @required.size
+  }
+
   claim succeeds
     == (@supports(size)
       and numbers.size >= @numbers_needed()
       and numbers.all(number => 0.0 <= number < 1.0))
+
+  claim if fails NumbersError.too_few_numbers(needed) {
+    numbers.size < needed and needed == @numbers_needed()
+  }
+
+  claim if fails NumbersError.bad_number(at) {
+    numbers.get(at) is some(number) and not (0.0 <= number < 1.0)
+  }
 
   count = @pick_count(size)
   if numbers.size < @numbers_needed() { fail NumbersError.too_few_numbers(@numbers_needed()) }

@@ -66,6 +66,11 @@ test "qualities never change the largest size, and it can always be drawn" {
   expect kind != :flat or largest == 2
   expect kind is :flat | :smooth | :staircase or largest == 40
   expect pool.draw(edit rng, largest).size == largest
+  expect pool.chances().all(chance => 0.0 <= chance <= 1.0)
+  for size in 0..=largest {
+    expect pool.chances(size).all(chance => 0.0 <= chance <= 1.0)
+  }
+
   expect pool.chances(largest).sum().is_near(F64(largest), 1e-10)
 }
 
