@@ -75,6 +75,10 @@ pub type Pool {
 }
   claim is_allowed(@items, @banned, @required)
   claim every at in @candidates { 0 <= at < @items.size and not @banned.has(at) }
+  // No item is left out of the draws without a reason.
+  claim every at, item in @items {
+    @candidates.has(at) == (item.quality > 0.0 and not @banned.has(at) and not @required.has(at))
+  }
 
 // Draws from the pool are as if we drew from all the items, again and again, until the subset had
 // every required item and no banned one. A required item's quality makes no difference, even if 0.
@@ -86,6 +90,15 @@ pub fn Pool.new(take items: List<Item>, required: [Int] = [], banned: [Int] = []
 
   claim if succeeds {
     every at: Int { result.required.has(at) == required.has(at) }
+  }
+
+  // A bad request is refused, and a refusal says something that's true of the item that it names.
+  claim if succeeds { is_well_formed(old items, required, banned) }
+  claim if fails problem { problem.is_true_of(old items, required, banned) }
+
+  // A good one is accepted, unless a required item is too like the others.
+  claim if is_well_formed(old items, required, banned) {
+    succeeds or (fails :required_too_alike(at) and required.has(at))
   }
 
   check_items(items)
@@ -106,6 +119,10 @@ fn banned_flags(banned: [Int], item_count: Size) -> List<Bool> fails PoolError {
   claim if succeeds { result.size == item_count }
   claim if succeeds {
     every at in banned { 0 <= at < item_count and result[at] }
+  }
+
+  claim if succeeds {
+    every at in 0..item_count { result[at] == banned.has(at) }
   }
 
   var is_banned = List.filled(item_count, false)
@@ -154,6 +171,9 @@ fn modes_of(items: [Item], required: [Int], candidates: [Int]) -> List<Mode> fai
 }
 
 fn check_items(items: [Item]) fails PoolError {
+  claim succeeds == is_well_formed(items, [], [])
+  claim if fails problem { problem.is_true_of(items, [], []) }
+
   for at, item in items {
     if not item.quality.is_finite() or item.quality < 0.0 { fail :bad_quality(at) }
     if item.features.size != items[0].features.size { fail :wrong_feature_count(at) }
@@ -277,6 +297,7 @@ pub fn Pool.draw_with(self, numbers: [F64], size: Int? = none) -> List<Int>
 fn Pool.subset_for(self, count: Int?, numbers: [F64]) -> List<Int> {
   claim is_allowed(@items, @banned, result) and result.is_sorted()
   claim every at in @required { result.has(at) }
+  claim every at in result { @required.has(at) or @items[at].quality > 0.0 }
   claim if count is some(fixed) { result.size == @required.size + fixed }
   claim result.size <= @largest_size()
 
@@ -308,6 +329,30 @@ fn can_join(items: [Item], subset: [Int], at: Int) -> Bool {
 
 // The claims above are written in terms of these definitions.
 
+// Every number is valid, and so is every position that's required or banned.
+pub spec fn is_well_formed(items: [Item], required: [Int], banned: [Int]) -> Bool {
+  (every item in items {
+    0.0 <= item.quality <= F64.max_value()
+      and item.features.size == items[0].features.size
+      and every feature in item.features { feature.is_finite() }
+  })
+    and (every at in banned { 0 <= at < items.size })
+    and every at in required { 0 <= at < items.size and not banned.has(at) }
+}
+
+pub spec fn PoolError.is_true_of(self, items: [Item], required: [Int], banned: [Int]) -> Bool {
+  match self {
+    :bad_quality(at) => 0 <= at < items.size and not (0.0 <= items[at].quality <= F64.max_value())
+    :bad_feature(at) => 0 <= at < items.size
+      and any feature in items[at].features { not feature.is_finite() }
+    :wrong_feature_count(at) =>
+      0 <= at < items.size and items[at].features.size != items[0].features.size
+    :no_such_item(at) => (required.has(at) or banned.has(at)) and not (0 <= at < items.size)
+    :required_and_banned(at) => required.has(at) and banned.has(at)
+    :required_too_alike(at) => required.has(at)  // It's only tested that the item is too alike.
+  }
+}
+
 // The subset's items all exist and aren't banned, and none is a repeat or a twin of another.
 pub spec fn is_allowed(items: [Item], banned: [Int], subset: [Int]) -> Bool {
   (every at in subset { 0 <= at < items.size and not banned.has(at) })
@@ -325,6 +370,7 @@ pub spec fn Pool.supports(self, size: Int?) -> Bool {
 pub spec fn Pool.is_subset_for(self, size: Int?, subset: [Int]) -> Bool {
   is_allowed(@items, @banned, subset)
     and (every at in @required { subset.has(at) })
+    and (every at in subset { @required.has(at) or @items[at].quality > 0.0 })
     and subset.is_sorted()
     and if size is some(fixed) { subset.size == fixed } else { subset.size <= @largest_size() }
 }

@@ -76,3 +76,19 @@ pub fn expect_frequencies(subsets: [Subset], draw: fn() -> List<Int>) {
 pub fn edgy_numbers(edit rng: random.Rng, count: Size) -> List<F64> {
   List.filled_by(count, _ => [0.0, 1.0.nextafter(0.0), rng.float()][rng.below(3)])
 }
+
+// Expects the required items to be refused only for one that's in the others' span, and accepted
+// only if none is. The tolerance is 1e-9, and within ten times that either way, both answers are
+// right.
+pub fn expect_fair_verdict(wholes: [Whole], required: [Int]) {
+  distances = required.map(at => {
+    model.distance(wholes[at], required.filter(other => other != at).map(other => wholes[other]))
+  })
+
+  _ = Pool.new(model.as_items(wholes), required) catch :required_too_alike(at) {
+    expect required.find(at) is some(index) and distances[index] < 1e-8
+    return
+  }
+
+  expect distances.all(distance => distance > 1e-10)
+}

@@ -63,6 +63,20 @@ pub fn narrowest_gap(wholes: [Whole]) -> F64 {
   gaps.filter(gap => gap > 0.0).min() else panic("the empty subset has a thickness of 1")
 }
 
+// Returns how far an item is from the span of some others.
+pub fn distance(whole: Whole, others: [Whole]) -> F64 {
+  var nearest = 1.0
+  for members in every_subset(others.size) {
+    vectors = members.map(at => others[at].features)
+    base = squared_volume(vectors)
+    if base > 0.0 {
+      nearest = min(nearest, squared_volume(vectors + [whole.features]) / base)
+    }
+  }
+
+  nearest.sqrt()
+}
+
 // Returns the most items that are each further than `gap` from the span of the others.
 pub fn most_apart(wholes: [Whole], gap: F64) -> Int {
   apart = every_subset(wholes.size)

@@ -97,3 +97,12 @@ test "however near the twins are, the largest size fits the tolerance, and can b
     }
   }
 }
+
+test "required near twins are refused only if they're within the tolerance" (seed: Int) {
+  var rng = random.new(seed)
+  for _ in 0..5 {
+    wholes = near_twins(edit rng)
+    positions = List.filled_by(wholes.size, at => at)
+    cases.expect_fair_verdict(wholes, rng.sample(positions, rng.between(1, 4)))
+  }
+}

@@ -12,6 +12,12 @@ test "a bad number is refused, and its item is named" {
   expect Pool.new([good, item([1.0])]) fails :wrong_feature_count(1)
 }
 
+test "an item is checked even if it's banned or required" {
+  items = [item([1.0, 0.0]), item([0.0, 1.0], -1.0)]
+  expect Pool.new(items, banned: [1]) fails :bad_quality(1)
+  expect Pool.new(items, required: [1]) fails :bad_quality(1)
+}
+
 test "items that span no volume add nothing to the largest size" {
   expect Pool.new([]).largest_size() == 0
   expect Pool.new([item([])]).largest_size() == 0
@@ -48,6 +54,7 @@ test "required items that span no volume together are refused" {
   expect Pool.new(items, required: [2]) fails :required_too_alike(2)
   expect Pool.new(items, required: [0, 3, 4]) fails :required_too_alike(4)
   expect Pool.new(items, required: [0, 5]) fails :required_too_alike(5)
+  expect Pool.new(items, required: [0, 5, 3]) fails :required_too_alike(5)
 }
 
 test "the largest size is that of the largest subset with any volume" (seed: Int) {
@@ -63,5 +70,14 @@ test "the largest size is that of the largest subset with any volume" (seed: Int
     } else {
       expect Pool.new(items, required, banned) fails :required_too_alike(_)
     }
+  }
+}
+
+test "a required item that's named as too alike is a mix of the others" (seed: Int) {
+  var rng = random.new(seed)
+  for _ in 0..5 {
+    wholes = cases.awkward_items(edit rng)
+    positions = List.filled_by(wholes.size, at => at)
+    cases.expect_fair_verdict(wholes, rng.sample(positions, rng.between(1, 4)))
   }
 }
