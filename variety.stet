@@ -10,7 +10,7 @@ import random
 import ./numerics/algebra
 import ./numerics/frame { Frame }
 import ./numerics/mixture
-import ./numerics/projection { Projection }
+import ./numerics/projection { Projection, no_row_is_left }
 import ./numerics/spectrum { Mode }
 
 // An item spans no volume, and so is never chosen, if its quality is 0 or its features are all 0.
@@ -79,6 +79,7 @@ pub type Pool {
   claim every at, item in @items {
     @candidates.has(at) == (item.quality > 0.0 and not @banned.has(at) and not @required.has(at))
   }
+  claim every mode in @modes { mode.shape.size == @candidates.size }
 
 // Draws from the pool are as if we drew from all the items, again and again, until the subset had
 // every required item and no banned one. A required item's quality makes no difference, even if 0.
@@ -155,6 +156,10 @@ fn checked_required(items: [Item], required: [Int], banned: [Int]) -> List<Int> 
 
 // Returns the modes of what the candidates' vectors add to the span of the required ones.
 fn modes_of(items: [Item], required: [Int], candidates: [Int]) -> List<Mode> fails PoolError {
+  claim if succeeds {
+    every mode in result { mode.shape.size == candidates.size }
+  }
+
   // The directions are settled first, without the qualities, so those can't change the largest
   // size.
   var whole = Frame.new((required + candidates).map(at => algebra.unit(items[at].features)))
@@ -197,6 +202,8 @@ fn Pool.pick_count(self, size: Int?) -> Int? fails SizeError {
 // Returns each item's chance of being in a draw of this size, or of free size if there's none. They
 // add up to the average size of a draw.
 pub fn Pool.chances(self, size: Int? = none) -> List<F64> fails SizeError {
+  claim terminates
+  claim never panics
   claim succeeds == @supports(size)
   claim if size is some(fixed) and fixed > @largest_size() {
     fails SizeError.too_large(largest) and largest == @largest_size()
@@ -240,6 +247,8 @@ pub fn Pool.chances(self, size: Int? = none) -> List<F64> fails SizeError {
 // Draws a subset of this size, or of free size if there's none, and returns its items' positions in
 // rising order.
 pub fn Pool.draw(self, edit rng: random.Rng, size: Int? = none) -> List<Int> fails SizeError {
+  claim terminates
+  claim never panics except [no_row_is_left]
   claim if succeeds { @is_subset_for(size, result) }
   claim if size is some(fixed) and fixed > @largest_size() {
     fails SizeError.too_large(largest) and largest == @largest_size()
@@ -262,6 +271,8 @@ pub fn Pool.numbers_needed(self) -> Int { 2 * @modes.size }
 // from 0 up to 1. The same numbers give the same subset.
 pub fn Pool.draw_with(self, numbers: [F64], size: Int? = none) -> List<Int>
     fails SizeError | NumbersError {
+  claim terminates
+  claim never panics except [no_row_is_left]
   claim if succeeds { @is_subset_for(size, result) }
   claim if size is some(fixed) and fixed > @largest_size() {
     fails SizeError.too_large(largest) and largest == @largest_size()
@@ -295,6 +306,8 @@ pub fn Pool.draw_with(self, numbers: [F64], size: Int? = none) -> List<Int>
 
 // There's a number for each mode, and then one for each pick.
 fn Pool.subset_for(self, count: Int?, numbers: [F64]) -> List<Int> {
+  require numbers.size >= @numbers_needed()
+  require 0 <= (count else 0) <= @modes.size
   claim is_allowed(@items, @banned, result) and result.is_sorted()
   claim every at in @required { result.has(at) }
   claim every at in result { @required.has(at) or @items[at].quality > 0.0 }
@@ -306,6 +319,9 @@ fn Pool.subset_for(self, count: Int?, numbers: [F64]) -> List<Int> {
   var picks = 0
   while picks < chosen.size {
     invariant subset.size == @required.size + picks and picks <= chosen.size
+    invariant is_allowed(@items, @banned, subset)
+    invariant projection.weights.size == @candidates.size
+    decreases (chosen.size - picks, projection.rows_left())
 
     row = projection.propose(numbers[@modes.size + picks])
     at = @candidates[row]

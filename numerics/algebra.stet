@@ -31,6 +31,9 @@ pub fn unit(vector: [F64]) -> List<F64> {
 // Removes from `vector` its part along each of the `basis` vectors, which are perpendicular and of
 // length 1. Returns how much of each was removed.
 pub fn remove_parts(edit vector: [F64], basis: [List<F64>]) -> List<F64> {
+  require every direction in basis { direction.size == vector.size }
+  claim result.size == basis.size
+
   var parts = List.filled(basis.size, 0.0)
 
   // The second pass removes what rounding left behind in the first.
@@ -45,8 +48,11 @@ pub fn remove_parts(edit vector: [F64], basis: [List<F64>]) -> List<F64> {
   parts
 }
 
-// Returns the sum of each vector times its factor. The vectors have `size` entries each.
+// Returns the sum of each vector times its factor.
 pub fn combine(vectors: [List<F64>], factors: [F64], size: Size) -> List<F64> {
+  require factors.size == vectors.size, every vector in vectors { vector.size == size }
+  claim result.size == size
+
   var total = List.filled(size, 0.0)
   for at, vector in vectors { add_scaled(edit total, factors[at], vector) }
   total

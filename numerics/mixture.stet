@@ -6,6 +6,8 @@ import ./spectrum { Mode }
 
 // Returns the positions of the chosen modes, using a random number for each mode.
 pub fn choose(modes: [Mode], count: Int?, numbers: [F64]) -> List<Int> {
+  require numbers.size >= modes.size, 0 <= (count else 0) <= modes.size
+  claim every index in result { 0 <= index < modes.size }
   claim result.size <= modes.size
   claim if count is some(fixed) { result.size == fixed }
 
@@ -18,6 +20,9 @@ pub fn choose(modes: [Mode], count: Int?, numbers: [F64]) -> List<Int> {
 
 // Returns each mode's chance of being chosen.
 pub fn chances(modes: [Mode], count: Int?) -> List<F64> {
+  require 0 <= (count else 0) <= modes.size
+  claim result.size == modes.size
+
   if count is some(fixed) { fixed_chances(modes, fixed) } else { free_chances(modes) }
 }
 
@@ -25,6 +30,8 @@ pub fn chances(modes: [Mode], count: Int?) -> List<F64> {
 fn free_chances(modes: [Mode]) -> List<F64> { modes.map(mode => logistic(mode.log_strength)) }
 
 fn choose_freely(modes: [Mode], numbers: [F64]) -> List<Int> {
+  require numbers.size >= modes.size
+
   var chosen = List<Int>()
   for index, chance in free_chances(modes) {
     if numbers[index] < chance { chosen.push(index) }
@@ -34,7 +41,7 @@ fn choose_freely(modes: [Mode], numbers: [F64]) -> List<Int> {
 }
 
 fn choose_exactly(modes: [Mode], count: Int, numbers: [F64]) -> List<Int> {
-  require 0 <= count <= modes.size
+  require 0 <= count <= modes.size, numbers.size >= modes.size
   claim result.size == count
 
   steps = step_chances(modes, count)
@@ -73,6 +80,10 @@ fn fixed_chances(modes: [Mode], count: Int) -> List<F64> {
 // Entry [index][wanted] is the chance of choosing that mode, when `wanted` more are to be chosen
 // from it and the modes before it.
 fn step_chances(modes: [Mode], count: Int) -> List<List<F64>> {
+  require 0 <= count <= modes.size
+  claim result.size == modes.size
+  claim every step in result { step.size == count + 1 }
+
   // For each size, this is the logarithm of the total weight of the sets of the modes so far.
   var totals = List.filled(count + 1, -F64.infinity())
   totals[0] = 0.0

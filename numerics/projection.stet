@@ -10,9 +10,24 @@ import ./spectrum { Mode }
 // add up to the number of picks that are left, so this bounds the chance that a row loses.
 const negligible = 1e-13
 
-pub type Projection { shapes: List<[F64]>, weights: List<F64>, picked: List<List<F64>> }
+pub type Projection {
+  shapes: List<[F64]>,
+  pub readonly weights: List<F64>,
+  picked: List<List<F64>>,
+}
+  claim every shape in @shapes { shape.size == @weights.size }
+  claim every direction in @picked { direction.size == @shapes.size }
+
+// How many rows can still be proposed.
+pub spec fn Projection.rows_left(self) -> Int { @weights.count(weight => weight > negligible) }
 
 pub fn Projection.new(modes: [Mode], chosen: [Int], row_count: Size) -> Projection {
+  require every index in chosen {
+    0 <= index < modes.size and modes[index].shape.size == row_count
+  }
+
+  claim result.weights.size == row_count
+
   var shapes = List<[F64]>(), weights = List.filled(row_count, 0.0)
   for index in chosen {
     shapes.push(modes[index].shape)
@@ -24,6 +39,8 @@ pub fn Projection.new(modes: [Mode], chosen: [Int], row_count: Size) -> Projecti
 
 // Returns a row, with a chance in proportion to its weight, given a random number from 0 to 1.
 pub fn Projection.propose(self, number: F64) -> Int {
+  claim 0 <= result < @weights.size and @weights[result] > negligible
+
   var left = number * math.sum(@weights)
   for row, weight in @weights {
     left -= weight
@@ -31,11 +48,18 @@ pub fn Projection.propose(self, number: F64) -> Int {
   }
 
   // Rounding can leave a little over when the number is close to 1.
-  @weights.find_last_where(weight => weight > negligible) else panic("a mode is left, but no row")
+  @weights.find_last_where(weight => weight > negligible) else no_row_is_left()
 }
+
+// The weights add up to at least 1 unless the arithmetic has gone wrong. That isn't proved, so this
+// panic has a function of its own, for claims to name.
+pub fn no_row_is_left() -> never { panic("a mode is left, but no row") }
 
 // Picks a row, which lowers the weights of the rows that are like it, and takes its own to 0.
 pub fn Projection.pick(edit self, row: Int) {
+  require 0 <= row < @weights.size
+  claim @weights.size == old @weights.size
+
   var direction = @shapes.map(shape => shape[row])
   _ = remove_parts(edit direction, @picked)
   divide(edit direction, length(direction))
@@ -47,4 +71,8 @@ pub fn Projection.pick(edit self, row: Int) {
 }
 
 // Keeps a row from being proposed again.
-pub fn Projection.rule_out(edit self, row: Int) { @weights[row] = 0.0 }
+pub fn Projection.rule_out(edit self, row: Int) {
+  require 0 <= row < @weights.size
+
+  @weights[row] = 0.0
+}

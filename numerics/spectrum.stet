@@ -26,6 +26,8 @@ const doubt_penalty = 2_000.0
 
 // Returns a mode for each direction that's left in the frame, which has a row for each quality.
 pub fn modes(take frame: Frame, qualities: [F64]) -> List<Mode> {
+  claim every mode in result { mode.shape.size == qualities.size }
+
   columns = weighted_columns(frame, qualities)
   (basis, small) = shorten(columns)
   perpendicular(small).map(column => {
