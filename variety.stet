@@ -6,12 +6,14 @@
 
 pub module
 
+must only panic explicitly
+
 import random
 import ./numerics/algebra
 import ./numerics/frame { Frame }
 import ./numerics/mixture
 import ./numerics/projection { Projection, no_row_is_left }
-import ./numerics/spectrum { Mode }
+import ./numerics/spectrum { Mode, rotations_did_not_converge }
 
 // An item spans no volume, and so is never chosen, if its quality is 0 or its features are all 0.
 pub data Item { quality: F64, features: List<F64> }
@@ -85,6 +87,8 @@ pub type Pool {
 // every required item and no banned one. A required item's quality makes no difference, even if 0.
 pub fn Pool.new(take items: List<Item>, required: [Int] = [], banned: [Int] = []) -> Pool
     fails PoolError {
+  claim terminates
+  claim never panics except [rotations_did_not_converge]
   claim if succeeds {
     identical(result.items, old items) and result.banned == banned
   }
@@ -156,13 +160,17 @@ fn checked_required(items: [Item], required: [Int], banned: [Int]) -> List<Int> 
 
 // Returns the modes of what the candidates' vectors add to the span of the required ones.
 fn modes_of(items: [Item], required: [Int], candidates: [Int]) -> List<Mode> fails PoolError {
+  proved require every item in items { item.features.size == items[0].features.size }
+  proved require every at in required + candidates { 0 <= at < items.size }
+  claim succeeds or (fails :required_too_alike(at) and required.has(at))
   claim if succeeds {
     every mode in result { mode.shape.size == candidates.size }
   }
 
   // The directions are settled first, without the qualities, so those can't change the largest
   // size.
-  var whole = Frame.new((required + candidates).map(at => algebra.unit(items[at].features)))
+  width = items.first()?.features.size else 0
+  var whole = Frame.new((required + candidates).map(at => algebra.unit(items[at].features)), width)
   _ = whole.span_first(whole.rows.size)
 
   var frame = whole.flattened()
@@ -340,6 +348,8 @@ fn Pool.subset_for(self, count: Int?, numbers: [F64]) -> List<Int> {
 }
 
 fn can_join(items: [Item], subset: [Int], at: Int) -> Bool {
+  proved require 0 <= at < items.size, every other in subset { 0 <= other < items.size }
+
   subset.all(other => other != at and items[other].features != items[at].features)
 }
 

@@ -17,6 +17,8 @@ pub simd fn divide(edit vector: [F64], divisor: F64) {
 
 // Returns the vector scaled to a length of 1, or unchanged if it's all zeros.
 pub fn unit(vector: [F64]) -> List<F64> {
+  claim result.size == vector.size
+
   var scaled = copy vector, largest = 0.0
   for entry in vector { largest = max(largest, entry.abs()) }
   if largest > 0.0 {
@@ -31,7 +33,7 @@ pub fn unit(vector: [F64]) -> List<F64> {
 // Removes from `vector` its part along each of the `basis` vectors, which are perpendicular and of
 // length 1. Returns how much of each was removed.
 pub fn remove_parts(edit vector: [F64], basis: [List<F64>]) -> List<F64> {
-  require every direction in basis { direction.size == vector.size }
+  proved require every direction in basis { direction.size == vector.size }
   claim result.size == basis.size
 
   var parts = List.filled(basis.size, 0.0)
@@ -50,7 +52,7 @@ pub fn remove_parts(edit vector: [F64], basis: [List<F64>]) -> List<F64> {
 
 // Returns the sum of each vector times its factor.
 pub fn combine(vectors: [List<F64>], factors: [F64], size: Size) -> List<F64> {
-  require factors.size == vectors.size, every vector in vectors { vector.size == size }
+  proved require factors.size == vectors.size, every vector in vectors { vector.size == size }
   claim result.size == size
 
   var total = List.filled(size, 0.0)

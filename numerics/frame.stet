@@ -24,21 +24,32 @@ pub type Frame {
   pub readonly rows: List<List<F64>>,
   pub readonly leftovers: List<F64>,
   pub readonly is_doubtful: List<Bool>,  // A row's leftover may be nothing but rounding error.
+  pub readonly width: Size,
   pub readonly rank: Size,
   pivot_rows: List<List<F64>>,  // The coordinates of the row that each direction came from.
 }
+  claim @leftovers.size == @rows.size and @is_doubtful.size == @rows.size
+  claim every row in @rows { row.size == @width }
+  claim @rank <= @width and @pivot_rows.size == @rank
+  claim every at, pivot_row in @pivot_rows { pivot_row.size == at + 1 }
+  // Rounding never leaves a leftover once the directions have run out.
+  claim @rank < @width or every leftover in @leftovers { leftover == 0.0 }
 
-// The rows must all be of one size, and no longer than 1.
-pub fn Frame.new(take rows: List<List<F64>>) -> Frame {
+// The rows must be no longer than 1.
+pub fn Frame.new(take rows: List<List<F64>>, width: Size) -> Frame {
+  proved require every row in rows { row.size == width }
+  claim result.rows.size == old rows.size and result.width == width and result.rank == 0
+
   leftovers = rows.map(row => length(row))
   is_doubtful = List.filled(rows.size, false)
-  Frame { rows, leftovers, is_doubtful, rank: 0, pivot_rows: [] }
+  Frame { rows, leftovers, is_doubtful, width, rank: 0, pivot_rows: [] }
 }
 
 // Makes one row's leftover the next direction, by reflecting all the rows so that it lies along the
 // next coordinate. That keeps every length and angle.
 pub fn Frame.add_direction(edit self, pivot: Int) {
-  require @leftovers[pivot] > 0.0
+  require 0 <= pivot < @leftovers.size, @leftovers[pivot] != 0.0
+  claim @rank == old @rank + 1 and @rows.size == old @rows.size
 
   var mirror = copy @rows[pivot][@rank..]
   mirror[0] += @leftovers[pivot].copysign(mirror[0])
@@ -69,6 +80,9 @@ pub fn Frame.add_direction(edit self, pivot: Int) {
 // magnified that much in its leftover, which is a lot if it lies along the difference of near
 // twins.
 fn magnification(row: [F64], pivot_rows: [List<F64>]) -> F64 {
+  proved require pivot_rows.size <= row.size
+  proved require every at, pivot_row in pivot_rows { pivot_row.size == at + 1 }
+
   var rest = copy row, total = 0.0
   for at, pivot_row in reverse pivot_rows {
     factor = rest[at] / pivot_row[at]
@@ -82,8 +96,13 @@ fn magnification(row: [F64], pivot_rows: [List<F64>]) -> F64 {
 // Adds directions until each of the first `count` rows is within the tolerance of them, and returns
 // the rows that they came from. Taking the longest leftover each time keeps rounding errors small.
 pub fn Frame.span_first(edit self, count: Size) -> List<Int> {
+  require count <= @rows.size
+  claim @rank == old @rank + result.size and @rows.size == old @rows.size
+
   var pivots = List<Int>()
   while @leftovers[..count].find_max_by(leftover => leftover) is some(pivot) {
+    decreases @width - @rank
+
     if @leftovers[pivot] <= tolerance { break }
     @add_direction(pivot)
     pivots.push(pivot)
@@ -93,6 +112,8 @@ pub fn Frame.span_first(edit self, count: Size) -> List<Int> {
 }
 
 pub fn Frame.remove_first(edit self, count: Size) {
+  require count <= @rows.size
+
   @rows.remove_range(0, count)
   @leftovers.remove_range(0, count)
   @is_doubtful.remove_range(0, count)
@@ -100,6 +121,8 @@ pub fn Frame.remove_first(edit self, count: Size) {
 
 // Returns a new frame of the rows' coordinates, without their leftovers.
 pub fn Frame.flattened(take self) -> Frame {
+  claim result.rows.size == old @rows.size and result.width == old @rank and result.rank == 0
+
   for edit row in @rows { row.truncate(@rank) }
-  Frame.new(take @rows)
+  Frame.new(take @rows, @rank)
 }

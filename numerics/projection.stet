@@ -22,7 +22,7 @@ pub type Projection {
 pub spec fn Projection.rows_left(self) -> Int { @weights.count(weight => weight > negligible) }
 
 pub fn Projection.new(modes: [Mode], chosen: [Int], row_count: Size) -> Projection {
-  require every index in chosen {
+  proved require every index in chosen {
     0 <= index < modes.size and modes[index].shape.size == row_count
   }
 

@@ -26,6 +26,7 @@ const doubt_penalty = 2_000.0
 
 // Returns a mode for each direction that's left in the frame, which has a row for each quality.
 pub fn modes(take frame: Frame, qualities: [F64]) -> List<Mode> {
+  require qualities.size == frame.rows.size
   claim every mode in result { mode.shape.size == qualities.size }
 
   columns = weighted_columns(frame, qualities)
@@ -41,9 +42,14 @@ pub fn modes(take frame: Frame, qualities: [F64]) -> List<Mode> {
 // column by that. So each column has a 1 in its pivot's row and nothing larger, and later columns
 // have a 0 there.
 fn weighted_columns(take frame: Frame, qualities: [F64]) -> List<Column> {
+  require qualities.size == frame.rows.size
+  claim all_have_size(result, qualities.size)
+
   logs = qualities.map(quality => quality.ln())
   var columns = List<Column>()
   loop {
+    decreases frame.width - frame.rank
+
     log_lengths = List.filled_by(logs.size, row => {
       penalty = if frame.is_doubtful[row] { doubt_penalty } else { 0.0 }
       logs[row] + frame.leftovers[row].ln() - penalty
@@ -72,6 +78,11 @@ fn weighted_columns(take frame: Frame, qualities: [F64]) -> List<Column> {
 // Returns a basis for the columns, and the columns in that basis. They then have an entry for each
 // direction and not for each item, which makes them much cheaper to rotate.
 fn shorten(take columns: List<Column>) -> (List<List<F64>>, List<Column>) {
+  proved require columns.is_empty() or all_have_size(columns, columns[0].entries.size)
+  claim result.0.size == old columns.size and result.1.size == old columns.size
+  claim every direction in result.0 { direction.size == (old columns)[0].entries.size }
+  claim all_have_size(result.1, old columns.size)
+
   count = columns.size
   var basis = List<List<F64>>(), small = List<Column>()
 
@@ -94,6 +105,9 @@ fn shorten(take columns: List<Column>) -> (List<List<F64>>, List<Column>) {
 // Rotates pairs of columns until all are perpendicular, which leaves the kernel as it was. The
 // columns have to be in order of falling scale.
 fn perpendicular(take columns: List<Column>) -> List<Column> {
+  proved require all_have_size(columns, columns.size)
+  claim result.size == old columns.size and all_have_size(result, result.size)
+
   var squares = columns.map(column => math.dot(column.entries, column.entries))
 
   // It converges quadratically, in about 10 sweeps.
@@ -115,8 +129,11 @@ fn perpendicular(take columns: List<Column>) -> List<Column> {
     if is_done { return columns }
   }
 
-  panic("the Jacobi rotations didn't converge")
+  rotations_did_not_converge()
 }
+
+// Convergence isn't proved, so this panic has a function of its own, for claims to name.
+pub fn rotations_did_not_converge() -> never { panic("the Jacobi rotations didn't converge") }
 
 // Makes two columns perpendicular, given their entries' dot products. This is Jacobi's rotation
 // with its tangent divided by the ratio of the scales, so that it still works if that ratio rounds
@@ -135,4 +152,8 @@ simd fn rotate(edit a: Column, edit b: Column, a_square: F64, b_square: F64, ove
     a.entries[at] = cosine * x - into_a * y
     b.entries[at] = cosine * y + into_b * x
   }
+}
+
+spec fn all_have_size(columns: [Column], size: Int) -> Bool {
+  every column in columns { column.entries.size == size }
 }
