@@ -325,12 +325,15 @@ fn Pool.subset_for(self, count: Int?, numbers: [F64]) -> List<Int> {
   chosen = mixture.choose(@modes, count, numbers)
   var projection = Projection.new(@modes, chosen, @candidates.size), subset = copy @required
   var picks = 0
-  while picks < chosen.size {
+
+  // Each pass rules out a row, so there are always enough passes.
+  for ruled_out in 0..@candidates.size + 1 {
     invariant subset.size == @required.size + picks and picks <= chosen.size
     invariant is_allowed(@items, @banned, subset)
     invariant projection.weights.size == @candidates.size
-    decreases (chosen.size - picks, projection.rows_left())
+    invariant projection.rows_left() <= @candidates.size - ruled_out
 
+    if picks == chosen.size { break }
     row = projection.propose(numbers[@modes.size + picks])
     at = @candidates[row]
 

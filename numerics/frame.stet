@@ -100,9 +100,8 @@ pub fn Frame.span_first(edit self, count: Size) -> List<Int> {
   claim @rank == old @rank + result.size and @rows.size == old @rows.size
 
   var pivots = List<Int>()
-  while @leftovers[..count].find_max_by(leftover => leftover) is some(pivot) {
-    decreases @width - @rank
-
+  for _ in @rank..@width {
+    pivot = @leftovers[..count].find_max_by(leftover => leftover) else break
     if @leftovers[pivot] <= tolerance { break }
     @add_direction(pivot)
     pivots.push(pivot)

@@ -58,15 +58,23 @@ pub fn no_row_is_left() -> never { panic("a mode is left, but no row") }
 // Picks a row, which lowers the weights of the rows that are like it, and takes its own to 0.
 pub fn Projection.pick(edit self, row: Int) {
   require 0 <= row < @weights.size
-  claim @weights.size == old @weights.size
+  claim @weights.size == old @weights.size and @rows_left() <= (old self).rows_left()
 
-  var direction = @shapes.map(shape => shape[row])
+  var direction = List.filled(@shapes.size, 0.0)
+  for index, shape in @shapes { direction[index] = shape[row] }
   _ = remove_parts(edit direction, @picked)
   divide(edit direction, length(direction))
 
   var overlaps = List.filled(@weights.size, 0.0)
   for index, shape in @shapes { add_scaled(edit overlaps, direction[index], shape) }
-  for at, overlap in overlaps { @weights[at] -= overlap * overlap }
+  for at, overlap in overlaps {
+    invariant every other, weight in @weights {
+      (old @weights)[other] > negligible or not (weight > negligible)
+    }
+
+    @weights[at] -= overlap * overlap
+  }
+
   @picked.push(direction)
 }
 

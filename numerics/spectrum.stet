@@ -47,9 +47,7 @@ fn weighted_columns(take frame: Frame, qualities: [F64]) -> List<Column> {
 
   logs = qualities.map(quality => quality.ln())
   var columns = List<Column>()
-  loop {
-    decreases frame.width - frame.rank
-
+  for _ in frame.rank..frame.width {
     log_lengths = List.filled_by(logs.size, row => {
       penalty = if frame.is_doubtful[row] { doubt_penalty } else { 0.0 }
       logs[row] + frame.leftovers[row].ln() - penalty

@@ -11,3 +11,16 @@ cd "$scratch"
 stet new shop tool empty
 cd shop
 stet add "$package" local/variety
+
+cat > src/main.stet <<'END'
+import local/variety { Item, Pool }
+import random
+
+fn main() {
+  pool = Pool.new([Item { quality: 1.0, features: [1.0] }])
+  var rng = random.new(1)
+  Console.print("{pool.draw(edit rng, size: 1)} {pool.draw_with([0.9, 0.9])} {pool.chances()}")
+}
+END
+stet prove
+test "$(stet run)" = "[0] [] [0.5]"
