@@ -242,12 +242,12 @@ pub fn Pool.chances(self, size: Int? = none) -> List<F64> fails SizeError {
   var chances = List.filled(@items.size, 0.0)
   for index, mode in @modes {
     for row, at in @candidates {
-      // Rounding can take a certain item's total just past 1.
-      total = chances[at] + mode_chances[index] * mode.shape[row] * mode.shape[row]
-      chances[at] = total.clamp(0.0, 1.0)
+      chances[at] += mode_chances[index] * mode.shape[row] * mode.shape[row]
     }
   }
 
+  // Rounding can take a certain item's total just past 1.
+  for edit chance in chances { chance = chance.clamp(0.0, 1.0) }
   for at in @required { chances[at] = 1.0 }
   chances
 }

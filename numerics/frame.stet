@@ -54,6 +54,7 @@ pub fn Frame.add_direction(edit self, pivot: Int) {
   var mirror = copy @rows[pivot][@rank..]
   mirror[0] += @leftovers[pivot].copysign(mirror[0])
   factor = -2.0 / math.dot(mirror, mirror)
+  var dropped = List<Int>()
   for at in 0..@rows.size {
     if @leftovers[at] == 0.0 { continue }
     edit rest = @rows[at][@rank..]
@@ -62,17 +63,17 @@ pub fn Frame.add_direction(edit self, pivot: Int) {
     if at == pivot or @leftovers[at] <= noise {
       rest[1..].fill(0.0)
       @leftovers[at] = 0.0
+    } else if @leftovers[at] <= sharp_drop * rest[0].abs() {
+      dropped.push(at)
     }
   }
 
   @rank += 1
   @pivot_rows.push(@rows[pivot][..@rank])
-  for at, leftover in @leftovers {
-    if @is_doubtful[at] or not (0.0 < leftover <= sharp_drop * @rows[at][@rank - 1].abs()) {
-      continue
+  for at in dropped {
+    if @leftovers[at] <= row_error * magnification(@rows[at], @pivot_rows) {
+      @is_doubtful[at] = true
     }
-
-    @is_doubtful[at] = leftover <= row_error * magnification(@rows[at], @pivot_rows)
   }
 }
 
