@@ -17,6 +17,29 @@ test "subsets of a fixed size come up in proportion to their squared volumes" {
   }
 }
 
+// Only `draw`'s subsets are counted above, so this extends those tests to `draw_with`.
+test "your own numbers give the subset that a generator's do, and extra ones aren't used" (
+  seed: Int,
+) {
+  var rng = random.new(seed)
+  (pool, _) = cases.awkward_pool(edit rng)
+  for size in [none, some(rng.between(pool.required.size, pool.largest_size()))] {
+    var same_rng = copy rng
+    numbers = List.filled_by(pool.numbers_needed() + 3, _ => same_rng.float())
+    expect pool.draw_with(numbers, size) == pool.draw(edit rng, size)
+  }
+}
+
+test "a pool with no items has only the empty draw" {
+  pool = Pool.new([])
+  var rng = random.new(1)
+  size = each(none, some(0))
+  expect pool.draw(edit rng, size) == []
+  expect pool.draw_with([], size) == []
+  expect pool.chances(size) == []
+  expect pool.draw(edit rng, size: 1) fails :too_large(0)
+}
+
 test "no random numbers give a subset without volume" (seed: Int) {
   var rng = random.new(seed)
   (pool, subsets) = cases.awkward_pool(edit rng)

@@ -74,6 +74,40 @@ test "qualities never change the largest size, and it can always be drawn" {
   expect pool.chances(largest).sum().is_near(F64(largest), 1e-10)
 }
 
+// Numbers at the ends of the range pick the least likely rows, which leave the most rounding error.
+test "a draw of the largest size doesn't run out of items, whatever its numbers" {
+  var rng = random.new(4)
+  items = items_of(each(Kind.all), each(0.0, 5.0, 300.0), edit rng)
+  pool = Pool.new(items + items, required: [7])
+  (size, count) = (pool.largest_size(), pool.numbers_needed())
+  for numbers in [
+    List.filled(count, 0.0),
+    List.filled(count, 1.0.nextafter(0.0)),
+    cases.edgy_numbers(edit rng, count),
+  ] {
+    expect pool.draw_with(numbers, size).size == size
+  }
+}
+
+test "a mix of many required near twins is ruled out, and an item just outside their span isn't" {
+  var rng = random.new(each(0..5))
+  scale = each(1e4, 1e8)
+  var items = List<Item>(), mix = List.filled(100, 0.0)
+  for _ in 0..20 {
+    base = List.filled_by(100, _ => scale * F64(rng.between(-9, 9)))
+    difference = List.filled_by(100, _ => F64(rng.between(-9, 9)))
+    items.push(item(base))
+    items.push(item(List.filled_by(100, at => base[at] + difference[at])))
+    for at, entry in difference { mix[at] += entry }
+  }
+
+  items.push(item(mix, 1e100))
+  items.push(item(mix.map(entry => entry + 1e-7 * scale * rng.normal())))
+  items.push(item(List.filled_by(100, _ => rng.normal()), 1e-100))
+  pool = Pool.new(items, required: List.filled_by(40, at => at))
+  expect_near(pool.chances(size: 41)[40..], [0.0, 1.0, 0.0])
+}
+
 test "items appear as often as their reported chances" {
   var rng = random.new(2)
   pool = Pool.new(items_of(each(Kind.all), 1.0, edit rng), required: [7], banned: [8, 9])
