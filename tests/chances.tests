@@ -22,7 +22,10 @@ test "rounding error in very good twins doesn't crowd out an ordinary item" {
 // In these two, item 2 is the difference of items 0 and 1, so those three span no volume.
 test "required near twins rule out an item that's a mix of them" {
   rows = [[3e7, 7e7, 1e7], [3e7 + 1.0, 7e7, 1e7], [1.0, 0.0, 0.0], [3e7, 7e7, 1e7 + 1.0]]
-  pool = Pool.new(rows.map(row => item(row)), required: [0, 1])
+  var items = rows.map(row => item(row))
+  items[2].quality = each(1.0, F64.max_value())
+  items[3].quality = each(1.0, 5e-324)
+  pool = Pool.new(items, required: [0, 1])
   expect_near(pool.chances(size: 3), [1.0, 1.0, 0.0, 1.0])
 }
 
@@ -45,6 +48,10 @@ test "an item that's all but a mix of near twins is drawn if the size needs it" 
   ])
   expect pool.largest_size() == 3
   expect_near(pool.chances(size: 3), [1.0, 1.0, 0.0, 1.0])
+
+  // Two such items share that place by their volumes.
+  wider = Pool.new(pool.items + [item([0.0, 1.0, 2e-8])])
+  expect_near(wider.chances(size: 3), [1.0, 1.0, 0.0, 0.2, 0.8])
 }
 
 test "chances match a sum over every subset" (seed: Int) {

@@ -79,6 +79,11 @@ test "a very poor item is drawn when the size can't be reached without it" {
   expect pool.draw(edit rng, size: 2) is [0 | 1, 2]
 }
 
+test "an item with a chance of 1e-12 can be drawn, but not one with a chance of 1e-14" {
+  expect Pool.new([item([1.0], 1e-6), item([1.0])]).draw_with([0.0, 0.0], size: 1) == [0]
+  expect Pool.new([item([1.0], 1e-7), item([1.0])]).draw_with([0.0, 0.0], size: 1) == [1]
+}
+
 test "required items count toward the size, and banned ones don't" {
   items = [item([1.0, 0.0, 0.0]), item([0.0, 1.0, 0.0]), item([0.0, 0.0, 1.0])]
   pool = Pool.new(items, required: [2, 2], banned: [1, 1])

@@ -60,6 +60,15 @@ test "the tolerance is 1e-9, for the largest size and for required items" {
   expect Pool.new(inside, required: [0, 1]) fails :required_too_alike(1)
 }
 
+test "a good item that's within the tolerance of two others doesn't merge them" {
+  pool = Pool.new([item([1.0, 0.0]), item([1.0, 0.9e-9], 100.0), item([1.0, 1.8e-9])])
+  expect pool.largest_size() == 2
+  expect_near(
+    pool.chances(size: 2),
+    [10_004.0, 20_000.0, 10_004.0].map(weight => weight / 20_004.0),
+  )
+}
+
 test "near twins' chances match the model, as closely as their gap allows" (seed: Int) {
   var rng = random.new(seed)
   for _ in 0..5 {
