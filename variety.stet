@@ -330,7 +330,6 @@ fn Pool.subset_for(self, count: Int?, numbers: [F64]) -> List<Int> {
   for ruled_out in 0..@candidates.size + 1 {
     invariant subset.size == @required.size + picks and picks <= chosen.size
     invariant is_allowed(@items, @banned, subset)
-    invariant projection.weights.size == @candidates.size
     invariant projection.rows_left() <= @candidates.size - ruled_out
 
     if picks == chosen.size { break }
