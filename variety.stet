@@ -97,6 +97,10 @@ pub fn Pool.new(take items: List<Item>, required: [Int] = [], banned: [Int] = []
     every at: Int { result.required.has(at) == required.has(at) }
   }
 
+  claim if succeeds {
+    every item in result.items { result.largest_size() <= item.features.size }
+  }
+
   // A bad request is refused, and a refusal says something that's true of the item that it names.
   claim if succeeds { is_well_formed(old items, required, banned) }
   claim if fails problem { problem.is_true_of(old items, required, banned) }
@@ -163,13 +167,14 @@ fn modes_of(items: [Item], required: [Int], candidates: [Int]) -> List<Mode> fai
   proved require every item in items { item.features.size == items[0].features.size }
   proved require every at in required + candidates { 0 <= at < items.size }
   claim succeeds or (fails :required_too_alike(at) and required.has(at))
+  claim if succeeds { required.size + result.size <= feature_count(items) }
   claim if succeeds {
     every mode in result { mode.shape.size == candidates.size }
   }
 
   // The directions are settled first, without the qualities, so those can't change the largest
   // size.
-  width = items.first()?.features.size else 0
+  width = feature_count(items)
   var whole = Frame.new((required + candidates).map(at => algebra.unit(items[at].features)), width)
   _ = whole.span_first(whole.rows.size)
 
@@ -179,9 +184,13 @@ fn modes_of(items: [Item], required: [Int], candidates: [Int]) -> List<Mode> fai
     if not pivots.has(row) { fail :required_too_alike(at) }
   }
 
+  // Each required item has used up a direction.
+  proof pigeonhole(range_list(0, required.size), row => row, pivots)
   frame.remove_first(required.size)
   spectrum.modes(frame, candidates.map(at => items[at].quality))
 }
+
+fn feature_count(items: [Item]) -> Size { items.first()?.features.size else 0 }
 
 fn check_items(items: [Item]) fails PoolError {
   claim succeeds == is_well_formed(items, [], [])

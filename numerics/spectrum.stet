@@ -27,6 +27,7 @@ const doubt_penalty = 2_000.0
 // Returns a mode for each direction that's left in the frame, which has a row for each quality.
 pub fn modes(take frame: Frame, qualities: [F64]) -> List<Mode> {
   require qualities.size == frame.rows.size
+  claim result.size <= old frame.width - old frame.rank
   claim every mode in result { mode.shape.size == qualities.size }
 
   columns = weighted_columns(frame, qualities)
@@ -43,6 +44,7 @@ pub fn modes(take frame: Frame, qualities: [F64]) -> List<Mode> {
 // have a 0 there.
 fn weighted_columns(take frame: Frame, qualities: [F64]) -> List<Column> {
   require qualities.size == frame.rows.size
+  claim result.size <= old frame.width - old frame.rank
   claim all_have_size(result, qualities.size)
 
   logs = qualities.map(quality => quality.ln())
