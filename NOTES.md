@@ -7,6 +7,9 @@
   squared volume. So twice the quality is four times the weight.
 - **What if the required items can't appear together,** as when two have identical features? We
   refuse the request, since any draw would break one rule or the other.
+- **How exact must the chances of near twins be?** We work in 64-bit floats, so rules 5 and 6 hold
+  only as closely as README.md's table says. Doing better would take slower arithmetic, and writing
+  a feature such as 0.30000001 as a float already loses about as much.
 
 ## Rules that must always hold
 1. If I ask for a size, I get exactly that many items, and none of them twice.
@@ -18,8 +21,11 @@
 6. The chance that's reported for an item is how often it really appears.
 
 ## Other rules
-- Features count as a new direction only if, scaled to a length of 1, they're more than 1e-9 from
-  the span of the others. That decides the largest size, and whether required items are too alike.
+- Features count as a new direction only if, scaled to a length of 1, they're more than about 1e-9
+  from the span of the others. That decides the largest size, and whether required items are too
+  alike. Nearer items can still appear together, by their tiny volume, if others span that direction.
+- An item whose distance from the others' span can't be told from rounding error, as when it's the
+  difference of two near twins, joins them only if a fixed size can't be reached without it.
 - An item whose features are all 0 is never drawn, and can't be required. One with a quality of 0
   doesn't count toward the largest size, unless it's required.
 - A required item's quality makes no difference to any draw.

@@ -68,23 +68,53 @@ times the features squared. To change what's required or banned, make a new pool
 | 1,000,000 | 16 | 2.4 s | 120 ms |
 
 ## What's proved
-These hold for every call that returns, whatever the random numbers are:
+Every call ends, and no index or integer in it is ever out of range. `chances` never panics. Just
+two panics aren't ruled out, and both depend on floating-point arithmetic: `Pool.new` panics if its
+eigenvalues don't converge, and a draw panics if no item has any weight left before it's full.
+
+The rest holds for every other call, whatever the random numbers are.
+
+**Making a pool**
+- It's refused if a quality or a feature is invalid, the feature counts differ, a position isn't in
+  the list, or an item is both required and banned. The item that's named really has that fault.
+- Any other request is accepted, or else refused as `required_too_alike`, which names one of the
+  required items. So a valid request with no required items is always accepted.
+- `largest_size()` is never more than an item's number of features.
+
+**Sizes**
+- `draw` and `chances` accept a free size, and every size from the number of required items up to
+  `largest_size()`. So does `draw_with`, if its numbers are valid.
+- All three refuse a larger size with `largest_size()`, and a smaller one with the number of
+  required items.
+- `draw_with` refuses too few numbers with how many it needs, and a bad one with its position.
+
+**Draws and chances**
 - A draw of a fixed size has exactly that many items.
-- Every draw has all the required items, no banned one, no item twice, and no two items with
-  identical features. Each pick is checked against the earlier ones, so rounding can't break that.
-- A size above `largest_size()` is refused with that number. `draw` and `chances` accept every size
-  from the number of required items up to it, and so does `draw_with` if its numbers are valid.
-- A required item's reported chance is exactly 1, and a banned item's is exactly 0.
+- Every draw is in rising order. It has all the required items, no banned one, no item twice, no
+  other item of quality 0, and no two items with identical features. Each pick is checked against
+  the earlier ones as it's made, so rounding can't let in a repeat or a twin.
+- No reported chance is below 0 or above 1, because each is clamped to that range. A required item's
+  is exactly 1, and a banned item's is exactly 0.
 
 ## What's only tested
-The floating-point arithmetic isn't proved. These are tested against a model that works out every
-subset's volume exactly, on small pools with twins, near twins and qualities from 1e-300 to 1e300:
-- `largest_size()` is the most that the features can support.
-- Subsets come up in proportion to their squared volumes, and the reported chances are right to
-  within 1e-10.
-- `Pool.new` accepts the required items if they span any volume, and refuses them if not.
+The floating-point arithmetic isn't proved. So it's only tested that no chance is a NaN, and that
+the two panics, which are checked for at run time, never happen.
 
-Larger pools are tested against the textbook formula and by counting draws, and the refusal of bad
-numbers by examples. It's also only tested that every call ends without a panic. Indexes are checked
-at run time, and a call panics if the eigenvalues don't converge or a draw runs out of items, which
-no test has seen.
+The tests compare small pools with a model that works out every subset's volume exactly, with twins,
+near twins and qualities from 1e-300 to 1e300. How closely they agree depends on a pool's *gap*,
+which is the nearest that any item's features come to the span of some others without being in it,
+when each is scaled to a length of 1. For two items, that's about the angle between them.
+
+| Gap | The reported chances are right to within | `largest_size()` is |
+|-|-|-|
+| 1e-4 or more | 1e-10 | exact |
+| From 1e-4 down to 1.01e-9 | 1e-14 divided by the gap, so 1e-6 at a gap of 1e-8 | exact |
+| Less | no tested limit, but at the largest size they add up to it | right for some tolerance from 1e-10 to 1e-8 |
+
+These are tested against that model too:
+- Subsets come up in proportion to their squared volumes, for gaps down to 1.01e-9.
+- An item that's refused as `required_too_alike` is within 1e-8 of the other required items' span,
+  and none that's accepted is within 1e-10 of it.
+
+Larger pools are tested against the textbook formula, by counting draws, and by drawing their
+largest size with random numbers at the ends of the range.
