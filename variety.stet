@@ -304,6 +304,7 @@ pub fn Pool.draw_with(self, numbers: [F64], size: Int? = none) -> List<Int>
       and numbers.size >= @numbers_needed()
       and numbers.all(number => 0.0 <= number < 1.0))
 
+  claim if fails SizeError(_) { not @supports(size) }
   claim if fails NumbersError.too_few_numbers(needed) {
     numbers.size < needed and needed == @numbers_needed()
   }
