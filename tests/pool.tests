@@ -81,3 +81,10 @@ test "a required item that's named as too alike is a mix of the others" (seed: I
     cases.expect_fair_verdict(wholes, rng.sample(positions, rng.between(1, 4)))
   }
 }
+
+test "far more required items than features are refused without comparing every pair" {
+  items = List.filled_by(100_000, at => item([1.0, F64(at)]))
+  expect Pool.new(items, required: List.filled_by(items.size, at => at)) fails :required_too_alike(
+    _
+  )
+}
