@@ -1,0 +1,51 @@
+// Makes pools from every mix of long and short arguments, whether they're accepted or not. Each
+// takes a fraction of a second, and would take minutes if its time grew with the square of a list.
+
+import tasks
+import variety { Item, Pool }
+
+const half = 200_000
+
+type Features = different | identical | zero
+type Positions = empty | one_repeated | many
+
+fn features_of(kind: Features, at: Int) -> List<F64> {
+  match kind {
+    :different => [1.0, F64(at)]
+    :identical => [1.0, 2.0]
+    :zero => [0.0, 0.0]
+  }
+}
+
+fn positions(kind: Positions, first: Int) -> List<Int> {
+  match kind {
+    :empty => []
+    :one_repeated => List.filled(half, first)
+    :many => List.filled_by(half, at => first + at)
+  }
+}
+
+fn is_accepted(items: [Item], required: [Int], banned: [Int]) -> Bool {
+  pool = Pool.new(items.list(), required, banned) catch :required_too_alike(_) { return false }
+  _ = pool.chances(pool.largest_size())
+  _ = pool.draw_with(List.filled(pool.numbers_needed(), 0.5), pool.largest_size())
+  true
+}
+
+fn main() {
+  for features in Features.all {
+    items =
+      List.filled_by(2 * half, at => Item { quality: 1.0, features: features_of(features, at) })
+    for required in Positions.all {
+      for banned in Positions.all {
+        Log.line("{features.name} features, {required.name} required, {banned.name} banned")
+        accepted = tasks.isolated(
+          limits: tasks.Limits { cpu: :total(10s) },
+          () => is_accepted(items, positions(required, 0), positions(banned, half)),
+        )
+        is_possible = required == :empty or (required == :one_repeated and features != :zero)
+        if accepted != is_possible { panic("the request got the wrong verdict") }
+      }
+    }
+  }
+}
