@@ -113,7 +113,7 @@ pub fn Pool.new(take items: List<Item>, required: [Int] = [], banned: [Int] = []
   check_items(items)
 
   is_banned = banned_flags(banned, items.size)
-  kept = checked_required(items, required, banned)
+  kept = checked_required(items, required, is_banned)
 
   var candidates = List<Int>()
   for at, item in items {
@@ -143,18 +143,25 @@ fn banned_flags(banned: [Int], item_count: Size) -> List<Bool> fails PoolError {
   is_banned
 }
 
-// Returns the required items without repeats.
-fn checked_required(items: [Item], required: [Int], banned: [Int]) -> List<Int> fails PoolError {
-  claim if succeeds { is_allowed(items, banned, result) }
+// Returns the required items without repeats. If there are more of them than features, it keeps
+// just one too many. That's enough for `modes_of` to name one that's a mix of the others.
+fn checked_required(items: [Item], required: [Int], is_banned: [Bool]) -> List<Int>
+    fails PoolError {
+  proved require is_banned.size == items.size
+  claim if succeeds { is_allowed(items, [], result) }
   claim if succeeds {
-    every at: Int { result.has(at) == required.has(at) }
+    every at in result { required.has(at) and not is_banned[at] }
+  }
+
+  claim if succeeds and result.size <= feature_count(items) {
+    every at in required { result.has(at) }
   }
 
   var kept = List<Int>()
   for at in required {
     if not (0 <= at < items.size) { fail :no_such_item(at) }
-    if kept.has(at) { continue }
-    if banned.has(at) { fail :required_and_banned(at) }
+    if is_banned[at] { fail :required_and_banned(at) }
+    if kept.size > feature_count(items) or kept.has(at) { continue }
     if not can_join(items, kept, at) { fail :required_too_alike(at) }
     kept.push(at)
   }
