@@ -4,10 +4,10 @@ import random
 import variety { Item, Pool }
 import ./cases { expect_near, item }
 
-type Kind = scattered | clustered | one_hot | smooth | staircase | flat
+pub type Kind = scattered | clustered | one_hot | smooth | staircase | flat
 
 // Returns 120 items of 40 features each.
-fn items_of(kind: Kind, quality_spread: F64, edit rng: random.Rng) -> List<Item> {
+pub fn items_of(kind: Kind, quality_spread: F64, edit rng: random.Rng) -> List<Item> {
   centers = List.filled_by(5, _ => List.filled_by(40, _ => rng.normal()))
   List.filled_by(120, row => {
     (x, y) = (rng.normal(), rng.normal())
