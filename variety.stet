@@ -14,6 +14,7 @@ import ./numerics/frame { Frame }
 import ./numerics/mixture
 import ./numerics/projection { Projection, no_row_is_left }
 import ./numerics/spectrum { Mode, rotations_did_not_converge }
+import ./numerics/twins { Groups }
 
 // An item spans no volume, and so is never chosen, if its quality is 0 or its features are all 0.
 pub data Item { quality: F64, features: List<F64> }
@@ -179,10 +180,16 @@ fn modes_of(items: [Item], required: [Int], candidates: [Int]) -> List<Mode> fai
     every mode in result { mode.shape.size == candidates.size }
   }
 
+  groups = Groups.new(
+    candidates.map(at => items[at].features[..]),
+    candidates.map(at => items[at].quality),
+  )
+  kept = required + groups.first_rows.map(row => candidates[row])
+
   // The directions are settled first, without the qualities, so those can't change the largest
   // size.
   width = feature_count(items)
-  var whole = Frame.new((required + candidates).map(at => algebra.unit(items[at].features)), width)
+  var whole = Frame.new(kept.map(at => algebra.unit(items[at].features)), width)
   _ = whole.span_first(whole.rows.size)
 
   var frame = whole.flattened()
@@ -194,7 +201,9 @@ fn modes_of(items: [Item], required: [Int], candidates: [Int]) -> List<Mode> fai
   // Each required item has used up a direction.
   proof pigeonhole(range_list(0, required.size), row => row, pivots)
   frame.remove_first(required.size)
-  spectrum.modes(frame, candidates.map(at => items[at].quality))
+  spectrum.modes(frame, groups.qualities).map(mode => {
+    Mode { log_strength: mode.log_strength, shape: groups.spread(mode.shape) }
+  })
 }
 
 fn feature_count(items: [Item]) -> Size { items.first()?.features.size else 0 }

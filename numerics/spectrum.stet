@@ -9,6 +9,7 @@
 import math
 import ./algebra { combine, divide, length, remove_parts }
 import ./frame { Frame }
+import ./twins { Quality }
 
 // An eigenvalue and its eigenvector, which has a length of 1 and an entry for each of the frame's
 // rows. Eigenvalues are squares of qualities, so only their logarithms are sure to fit in a float.
@@ -25,7 +26,7 @@ const max_cosine = 1e-14
 const doubt_penalty = 2_000.0
 
 // Returns a mode for each direction that's left in the frame, which has a row for each quality.
-pub fn modes(take frame: Frame, qualities: [F64]) -> List<Mode> {
+pub fn modes(take frame: Frame, qualities: [Quality]) -> List<Mode> {
   require qualities.size == frame.rows.size
   claim result.size <= old frame.width - old frame.rank
   claim every mode in result { mode.shape.size == qualities.size }
@@ -42,7 +43,7 @@ pub fn modes(take frame: Frame, qualities: [F64]) -> List<Mode> {
 // Takes each direction from the row whose leftover times its quality is longest, and scales the
 // column by that. So each column has a 1 in its pivot's row and nothing larger, and later columns
 // have a 0 there.
-fn weighted_columns(take frame: Frame, qualities: [F64]) -> List<Column> {
+fn weighted_columns(take frame: Frame, qualities: [Quality]) -> List<Column> {
   require qualities.size == frame.rows.size
   claim result.size <= old frame.width - old frame.rank
   claim all_have_size(result, qualities.size)
@@ -66,7 +67,7 @@ fn weighted_columns(take frame: Frame, qualities: [F64]) -> List<Column> {
 
       // A row that's used up may be so much better than the pivot that their ratio overflows.
       ratio = frame.rows[row][at] / frame.rows[pivot][at]
-      if ratio == 0.0 { 0.0 } else { ratio * (qualities[row] / qualities[pivot]) }
+      if ratio == 0.0 { 0.0 } else { ratio * qualities[row].over(qualities[pivot]) }
     })
 
     columns.push(Column { log_scale: log_lengths[pivot], entries })

@@ -85,3 +85,8 @@ test "a required item is certain, and pushes away the items that are like it" {
   pool = Pool.new(items, required: [0], banned: [4])
   expect_near(pool.chances(size: 2), [1.0, 0.0, 1.0 / 3.0, 2.0 / 3.0, 0.0])
 }
+
+test "twins' qualities can add up to more than a float can hold" {
+  (a, b) = (item([1.0, 0.0], F64.max_value()), item([0.0, 1.0], F64.max_value()))
+  expect_near(Pool.new([a, a, b, a]).chances(size: 1), [0.25; 4])
+}

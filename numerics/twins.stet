@@ -1,0 +1,67 @@
+// Rows with identical features act as one row, whose squared quality is the sum of theirs. The
+// arithmetic is given just that one, so its rounding errors can't grow into a difference between
+// twins.
+
+// The quality of a group of twins is their best one's times a boost. That product could overflow.
+pub data Quality { best: F64, boost: F64 }
+
+pub fn Quality.ln(self) -> F64 { @best.ln() + @boost.ln() }
+
+pub fn Quality.over(self, other: Quality) -> F64 { @best / other.best * (@boost / other.boost) }
+
+pub type Groups {
+  pub readonly first_rows: List<Int>,
+  pub readonly qualities: List<Quality>,
+  group_of: List<Int>,
+  shares: List<F64>,  // Each row's quality, as a fraction of its group's.
+}
+  claim @qualities.size == @first_rows.size and @shares.size == @group_of.size
+  claim every row in @first_rows { 0 <= row < @group_of.size }
+  claim every group in @group_of { 0 <= group < @first_rows.size }
+
+pub spec fn Groups.row_count(self) -> Int { @group_of.size }
+
+// The qualities must be above 0.
+pub fn Groups.new(rows: [[F64]], qualities: [F64]) -> Groups {
+  require qualities.size == rows.size
+  claim result.row_count() == rows.size
+
+  var known = Map<List<u64>, Int>()
+  var first_rows = List<Int>(), group_of = List<Int>(), bests = List<F64>()
+  for row, features in rows {
+    invariant bests.size == first_rows.size
+    invariant every _, group in known { 0 <= group < bests.size }
+
+    // Adding 0 turns -0 into 0, which is equal to it but has other bits.
+    group = known.get_or_insert(features.map(feature => (feature + 0.0).bits()), first_rows.size)
+    if group == first_rows.size {
+      first_rows.push(row)
+      bests.push(0.0)
+    }
+
+    bests[group] = max(bests[group], qualities[row])
+    group_of.push(group)
+  }
+
+  var squares = List.filled(bests.size, 0.0)
+  for row, group in group_of { squares[group] += (qualities[row] / bests[group]).powi(2) }
+
+  totals = List.filled_by(bests.size, group => Quality {
+    best: bests[group],
+    boost: squares[group].sqrt(),
+  })
+
+  shares = List.filled_by(
+    rows.size,
+    row => Quality { best: qualities[row], boost: 1.0 }.over(totals[group_of[row]]),
+  )
+  Groups { first_rows, qualities: totals, group_of, shares }
+}
+
+// Turns an eigenvector with an entry for each group into one with an entry for each row.
+pub fn Groups.spread(self, shape: [F64]) -> List<F64> {
+  proved require shape.size == @first_rows.size
+  claim result.size == @row_count()
+
+  List.filled_by(@group_of.size, row => @shares[row] * shape[@group_of[row]])
+}
