@@ -1,8 +1,10 @@
 // Pools in which an item is exactly a mix of two near twins and some other items. Its distance from
 // their span is nothing but rounding error, which the twins magnify.
 
+import random
 import variety { Pool }
 import ./cases { expect_near, item }
+import ./model { Whole }
 
 test "the difference of required near twins is ruled out, even if another item is close to it" {
   rows = [[3e7, 7e7, 1e7], [3e7 + 1.0, 7e7, 1e7], [1e5, 1.0, 0.0], [1.0, 0.0, 0.0]]
@@ -20,4 +22,40 @@ test "a mix of required near twins and a little of a third item doesn't join tha
   ]
   pool = Pool.new(rows.map(row => item(row)), required: [0, 1])
   expect_near(pool.chances(size: 4), [1.0, 1.0, 1.0, 0.0, 1.0], 1e-9)
+}
+
+fn plus(large: [Int], factor: Int, small: [Int]) -> List<Int> {
+  List.filled_by(large.size, at => factor * large[at] + small[at])
+}
+
+// Returns two near twins, and then some of these in any order: their difference, two other items,
+// and mixes of the difference with a little of one or both of those.
+fn twins_and_mixes(edit rng: random.Rng) -> List<List<Int>> {
+  width = rng.between(3, 5)
+  [base, difference, second, third] = List.filled_by(
+    4,
+    _ => List.filled_by(width, _ => rng.between(-9, 9)),
+  ) else panic("there are four")
+  twin = plus(base, 10.pow(rng.between(5, 8)), List.filled(width, 0))
+  mix = plus(difference, 10.pow(rng.between(1, 6)), second)
+  others = [difference, second, third, mix, plus(mix, 10.pow(rng.between(1, 4)), third)]
+  unrelated = List.filled_by(width, _ => rng.between(-9, 9))
+  [twin, plus(twin, 1, difference)]
+    + rng.sample(others, rng.between(2, 5))
+    + [plus(twin, 1, unrelated)]
+}
+
+// The qualities are so high that any rounding error that passes for volume will be drawn.
+test "a draw of free size has some volume, whatever is mixed with required near twins" (seed: Int) {
+  var rng = random.new(seed)
+  for _ in 0..5 {
+    wholes = twins_and_mixes(edit rng).map(features => Whole { quality: 1e30, features })
+    pool = Pool.new(model.as_items(wholes), required: [0, 1]) catch :required_too_alike(_) {
+      expect model.distance(wholes[1], wholes[..1]) < 1e-8 or model.distance(wholes[0], []) == 0.0
+      continue
+    }
+
+    drawn = pool.draw(edit rng)
+    expect model.squared_volume(drawn.map(at => wholes[at].features)) > 0.0
+  }
 }

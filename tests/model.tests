@@ -31,7 +31,7 @@ fn determinant(matrix: [List<Integer>]) -> Integer {
 }
 
 // Returns the squared volume of the vectors, once each is scaled to a length of 1.
-fn squared_volume(vectors: [List<Int>]) -> F64 {
+pub fn squared_volume(vectors: [List<Int>]) -> F64 {
   if vectors.any(vector => vector.size < vectors.size) { return 0.0 }
   volume = determinant(vectors.map(a => vectors.map(b => dot(a, b))))
   if volume.is_zero() { return 0.0 }
