@@ -7,15 +7,15 @@ import ./algebra { add_scaled, length }
 // A unit vector counts as a new direction only if it's further than this from the earlier ones.
 const tolerance = 1e-9
 
-// A leftover this small is rounding error. It's set to zero, so that a large quality can't magnify
-// it into a direction of its own.
-const noise = 1e-12
-
 // How far rounding may have moved a row.
 const row_error = 1e-14
 
-// A leftover isn't doubted while it's more than this fraction of the row's latest coordinate, which
-// spares most rows a slow test. It's over twice `row_error / tolerance`.
+// In a flattened frame, a leftover this small is set to zero, so that a large quality can't magnify
+// it into a direction of its own.
+const flattened_noise = 1e-12
+
+// The guess at a leftover's error can be too low, so a leftover is also suspect if it's less than
+// this fraction of the row's latest coordinate. It's over twice `row_error / tolerance`.
 const sharp_drop = 1e-4
 
 // The first `rank` entries of a row are its coordinates along the directions found so far. The rest
@@ -26,23 +26,29 @@ pub type Frame {
   pub readonly is_doubtful: List<Bool>,  // A row's leftover may be nothing but rounding error.
   pub readonly width: Size,
   pub readonly rank: Size,
+  noise: F64,                   // A leftover this small is set to zero.
+  errors: List<F64>,            // A guess at the rounding error in each leftover.
   pivot_rows: List<List<F64>>,  // The coordinates of the row that each direction came from.
 }
-  claim @leftovers.size == @rows.size and @is_doubtful.size == @rows.size
+  claim @leftovers.size == @rows.size
+    and @is_doubtful.size == @rows.size
+    and @errors.size == @rows.size
   claim every row in @rows { row.size == @width }
   claim @rank <= @width and @pivot_rows.size == @rank
   claim every at, pivot_row in @pivot_rows { pivot_row.size == at + 1 }
   // Rounding never leaves a leftover once the directions have run out.
   claim @rank < @width or every leftover in @leftovers { leftover == 0.0 }
 
-// The rows must be no longer than 1.
-pub fn Frame.new(take rows: List<List<F64>>, width: Size) -> Frame {
+// The rows must be no longer than 1. Setting a leftover to zero moves its row, so if the rows will
+// be used as pivots in another frame, `noise` can't be more than `row_error`.
+pub fn Frame.new(take rows: List<List<F64>>, width: Size, noise: F64 = row_error) -> Frame {
   proved require every row in rows { row.size == width }
   claim result.rows.size == old rows.size and result.width == width and result.rank == 0
 
   leftovers = rows.map(row => length(row))
   is_doubtful = List.filled(rows.size, false)
-  Frame { rows, leftovers, is_doubtful, width, rank: 0, pivot_rows: [] }
+  errors = List.filled(rows.size, 0.0)
+  Frame { rows, leftovers, is_doubtful, width, rank: 0, noise, errors, pivot_rows: [] }
 }
 
 // Makes one row's leftover the next direction, by reflecting all the rows so that it lies along the
@@ -54,26 +60,33 @@ pub fn Frame.add_direction(edit self, pivot: Int) {
   var mirror = copy @rows[pivot][@rank..]
   mirror[0] += @leftovers[pivot].copysign(mirror[0])
   factor = -2.0 / math.dot(mirror, mirror)
-  var dropped = List<Int>()
+
+  // If the pivot is a near twin of an earlier one, both their errors tilt the new direction.
+  tilt = 2.0 * row_error / @leftovers[pivot]
+  var suspects = List<Int>()
   for at in 0..@rows.size {
     if @leftovers[at] == 0.0 { continue }
     edit rest = @rows[at][@rank..]
     add_scaled(edit rest, factor * math.dot(rest, mirror), mirror)
     @leftovers[at] = length(rest[1..])
-    if at == pivot or @leftovers[at] <= noise {
+    @errors[at] += tilt * rest[0].abs()
+    if at == pivot or @leftovers[at] <= @noise {
       rest[1..].fill(0.0)
       @leftovers[at] = 0.0
-    } else if @leftovers[at] <= sharp_drop * rest[0].abs() {
-      dropped.push(at)
+    } else if @leftovers[at] <= max(@errors[at], sharp_drop * rest[0].abs())
+        and not @is_doubtful[at] {
+      suspects.push(at)
     }
   }
 
   @rank += 1
   @pivot_rows.push(@rows[pivot][..@rank])
-  for at in dropped {
-    if @leftovers[at] <= row_error * magnification(@rows[at], @pivot_rows) {
-      @is_doubtful[at] = true
-    }
+
+  // Only these rows get the slow test. It corrects the guess, so one that passes is seldom tested
+  // again.
+  for at in suspects {
+    @errors[at] = row_error * magnification(@rows[at], @pivot_rows)
+    @is_doubtful[at] = @leftovers[at] <= @errors[at]
   }
 }
 
@@ -117,6 +130,7 @@ pub fn Frame.remove_first(edit self, count: Size) {
   @rows.remove_range(0, count)
   @leftovers.remove_range(0, count)
   @is_doubtful.remove_range(0, count)
+  @errors.remove_range(0, count)
 }
 
 // Returns a new frame of the rows' coordinates, without their leftovers.
@@ -124,5 +138,5 @@ pub fn Frame.flattened(take self) -> Frame {
   claim result.rows.size == old @rows.size and result.width == old @rank and result.rank == 0
 
   for edit row in @rows { row.truncate(@rank) }
-  Frame.new(take @rows, @rank)
+  Frame.new(take @rows, @rank, flattened_noise)
 }
