@@ -1,6 +1,8 @@
-// Rows with identical features act as one row, whose squared quality is the sum of theirs. The
-// arithmetic is given just that one, so its rounding errors can't grow into a difference between
-// twins.
+// Rows that are exact multiples of each other act as one row, whose squared quality is the sum of
+// theirs. The arithmetic is given just that one, so its rounding errors can't grow into a
+// difference between such twins.
+
+import ./algebra
 
 // The quality of a group of twins is their best one's times a boost. That product could overflow.
 pub data Quality { best: F64, boost: F64 }
@@ -32,8 +34,7 @@ pub fn Groups.new(rows: [[F64]], qualities: [F64]) -> Groups {
     invariant bests.size == first_rows.size
     invariant every _, group in known { 0 <= group < bests.size }
 
-    // Adding 0 turns -0 into 0, which is equal to it but has other bits.
-    group = known.get_or_insert(features.map(feature => (feature + 0.0).bits()), first_rows.size)
+    group = known.get_or_insert(direction_key(features), first_rows.size)
     if group == first_rows.size {
       first_rows.push(row)
       bests.push(0.0)
@@ -56,6 +57,14 @@ pub fn Groups.new(rows: [[F64]], qualities: [F64]) -> Groups {
     row => Quality { best: qualities[row], boost: 1.0 }.over(totals[group_of[row]]),
   )
   Groups { first_rows, qualities: totals, group_of, shares }
+}
+
+// Exact multiples have the same key, since `unit` starts by dividing by the largest entry.
+fn direction_key(features: [F64]) -> List<u64> {
+  sign = 1.0.copysign(features.first_where(feature => feature != 0.0) else 1.0)
+
+  // Adding 0 turns -0 into 0, which is equal to it but has other bits.
+  algebra.unit(features).map(entry => (sign * entry + 0.0).bits())
 }
 
 // Turns an eigenvector with an entry for each group into one with an entry for each row.
