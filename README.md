@@ -109,12 +109,19 @@ when each is scaled to a length of 1. For two items, that's about the angle betw
 |-|-|-|
 | 1e-4 or more | 1e-10 | exact |
 | From 1e-4 down to 1.01e-9 | 1e-14 divided by the gap, so 1e-6 at a gap of 1e-8 | exact |
-| Less | no tested limit, but at the largest size they add up to it | right for some tolerance from 1e-10 to 1e-8 |
+| Less | no limit, but at the largest size they add up to it | right for some tolerance from 1e-10 to 1e-8 |
+
+Below that last gap, chances can be wholly wrong if near twins are required or far better than the
+rest, and a subset with no volume can be drawn. NOTES.md has examples.
 
 These are tested against that model too:
 - Subsets come up in proportion to their squared volumes, for gaps down to 1.01e-9.
 - An item that's refused as `required_too_alike` is within 1e-8 of the other required items' span,
   and none that's accepted is within 1e-10 of it.
+- With two near twins required and equal qualities, a draw of free size has some volume, whatever
+  mixes of them are on offer.
 
-Larger pools are tested against the textbook formula, by counting draws, and by drawing their
-largest size with random numbers at the ends of the range.
+Those limits are for small pools. Larger ones are tested against the textbook formula, by counting
+draws, by drawing their largest size with random numbers at the ends of the range, and by checking
+that twins share one chance. A script checks that no long list of items or positions makes a call
+slow.
