@@ -1,30 +1,12 @@
 # Notes
 
 ## Open questions about the spec
-- **Does a feature vector's length count?** We say no, as is usual for this process. Each vector is
-  scaled to its item's quality, so an item isn't favored just because its features are large.
-- **How strong is quality?** We take the usual rule, that a subset's chance is in proportion to its
-  squared volume. So twice the quality is four times the weight.
-- **What if the required items can't appear together,** as when two have identical features? We
-  refuse the request, since any draw would break one rule or the other.
-- **How exact must the chances of near twins be?** We work in 64-bit floats, so rules 5 and 6 hold
-  only as closely as README.md's table says. Doing better would take slower arithmetic, and writing
-  a feature such as 0.30000001 as a float already loses about as much.
-- **Is it acceptable that chances can be wholly wrong below a gap of 1e-9?** We accept it, since the
-  cure is slower arithmetic. It takes near twins that are required or far better than the rest:
-  - With `[1, 0]` and `[1, 1e-13]` at a quality of 1e20, and `[0, 1]` at 1, a draw of 2 should be the
-    first two. We treat them as identical.
-  - Require `[8e8, -8e8, -4e8, 7e8]` and that plus `[-6, 8, -4, -3]`. Offer that difference, and a
-    million times it plus `[4, -3, 2, 3]`. A draw of 3 takes the first offer, which adds no volume.
-- **Should the tolerance hold for every item against all the others?** We test each new direction
-  only against the ones before it. In a pool that's built to defeat that (`leaning_items` in
-  tests/twins.tests), the qualities change the largest size by one, and required items with next to
-  no volume can be accepted. Testing them all would make `Pool.new` slower.
-- **Should a caller be able to set the tolerance?** It's fixed at 1e-9, but 32-bit features are
-  rounded by about 1e-7. So `[0.1, 0.2, 0.3]` and `[0.3, 0.6, 0.9]` support a size of 2 if they were
-  once stored in 32 bits, and a draw of 2 returns both where it would otherwise be refused.
+There are none.
 
 ## Rules that must always hold
+Rules 1 to 6 hold for a pool and for a visit. In a visit, rule 5's volume includes the items that
+push.
+
 1. If I ask for a size, I get exactly that many items, and none of them twice.
 2. Every draw has all of my required items, and none that I banned.
 3. Items with identical features never appear together.
@@ -32,8 +14,13 @@
    draw of that size works.
 5. A subset comes up in proportion to its squared volume, however far apart the qualities are.
 6. The chance that's reported for an item is how often it really appears.
+7. A visitor is never shown an item that they've seen, or one with identical features, unless it's
+   required.
+8. A visit never changes its pool or another visit.
 
 ## Other rules
+- A feature vector's length doesn't count, and twice the quality is four times the weight.
+- Required items that can't appear together, as when two have identical features, are refused.
 - Features count as a new direction only if, scaled to a length of 1, they're more than about 1e-9
   from the span of the others. That decides the largest size, and whether required items are too
   alike. Nearer items, down to 1e-12, can still appear together by their tiny volume, if others span
@@ -49,3 +36,32 @@
 - A list with no items is allowed, and its only draw is empty.
 - An item isn't picked when its chance at that step is below about 1e-13, which is rounding error.
 - `draw_with` checks any extra numbers, but doesn't use them.
+
+### Visits
+- A visit's required and banned items join its pool's. With nothing seen, its chances, largest size
+  and refusals are those of a new pool with the joined lists, the pool's first.
+- A seen item is shut out as if banned, and so is every exact multiple of it, negative ones too. So
+  may be an item that only misses being a multiple by the rounding of a 64-bit float. A required
+  item still appears.
+- The last *recent* entries of the seen list push look-alikes away as required items do, whatever
+  their quality and even if banned. They don't join the draw or count toward its size, and are never
+  refused for repeating or being alike. One that's within the tolerance of the others adds no push.
+- Pushing never costs a page. The largest size is the one with nothing pushing, and the oldest
+  entries stop, one at a time, until a fixed size can be reached. With a free size they all push.
+- A position that isn't in the pool is refused and named, in any list, as is a negative *recent*.
+- A visit's answers are as exact as a pool's. Where that needs it, it's about as slow as a new pool.
+- The same numbers give the same subset from the same visit, but not the one that a new pool gives.
+
+### Limits that the owner has accepted
+- We work in 64-bit floats, so rules 5 and 6 hold only as closely as README.md's table says.
+- Below a gap of 1e-9, chances can be wholly wrong if near twins are required, pushing or far better
+  than the rest:
+  - With `[1, 0]` and `[1, 1e-13]` at a quality of 1e20, and `[0, 1]` at 1, a draw of 2 should be the
+    first two. We treat them as identical.
+  - Require `[8e8, -8e8, -4e8, 7e8]` and that plus `[-6, 8, -4, -3]`. Offer that difference, and a
+    million times it plus `[4, -3, 2, 3]`. A draw of 3 takes the first offer, which adds no volume.
+- Each new direction is tested only against the ones before it. In a pool that's built to defeat
+  that (`leaning_items` in tests/twins.tests), the qualities change the largest size by one, and
+  required items with next to no volume can be accepted.
+- The tolerance is fixed at 1e-9, but 32-bit features are rounded by about 1e-7. So
+  `[0.1, 0.2, 0.3]` and `[0.3, 0.6, 0.9]` support a size of 2 if they were once stored in 32 bits.
