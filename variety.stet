@@ -73,10 +73,13 @@ pub type Pool {
   pub readonly items: List<Item>,
   pub readonly required: List<Int>,  // These have no repeats.
   pub readonly banned: List<Int>,
-  candidates: List<Int>,  // The items that a draw may add. A mode has an entry for each.
+  twin_labels: List<Int>,  // Items have the same label if their features are multiples.
+  candidates: List<Int>,   // The items that a draw may add. A mode has an entry for each.
   modes: List<Mode>,
 }
   claim is_allowed(@items, @banned, @required)
+  claim @twin_labels.size == @items.size
+  claim every label in @twin_labels { 0 <= label < @items.size }
   claim every at in @candidates { 0 <= at < @items.size and not @banned.has(at) }
   // No item is left out of the draws without a reason.
   claim every at, item in @items {
@@ -121,8 +124,9 @@ pub fn Pool.new(take items: List<Item>, required: [Int] = [], banned: [Int] = []
     if item.quality > 0.0 and not is_banned[at] and not kept.has(at) { candidates.push(at) }
   }
 
-  modes = modes_of(items, kept, candidates)
-  Pool { items, required: kept, banned, candidates, modes }
+  twin_labels = twins.labels(items.map(item => item.features[..]))
+  modes = modes_of(items, twin_labels, kept, candidates)
+  Pool { items, required: kept, banned, twin_labels, candidates, modes }
 }
 
 fn banned_flags(banned: [Int], item_count: Size) -> List<Bool> fails PoolError {
@@ -171,7 +175,9 @@ fn checked_required(items: [Item], required: [Int], is_banned: [Bool]) -> List<I
 }
 
 // Returns the modes of what the candidates' vectors add to the span of the required ones.
-fn modes_of(items: [Item], required: [Int], candidates: [Int]) -> List<Mode> fails PoolError {
+fn modes_of(items: [Item], twin_labels: [Int], required: [Int], candidates: [Int]) -> List<Mode>
+    fails PoolError {
+  proved require twin_labels.size == items.size
   proved require every item in items { item.features.size == items[0].features.size }
   proved require every at in required + candidates { 0 <= at < items.size }
   claim succeeds or (fails :required_too_alike(at) and required.has(at))
@@ -180,10 +186,8 @@ fn modes_of(items: [Item], required: [Int], candidates: [Int]) -> List<Mode> fai
     every mode in result { mode.shape.size == candidates.size }
   }
 
-  groups = Groups.new(
-    candidates.map(at => items[at].features[..]),
-    candidates.map(at => items[at].quality),
-  )
+  groups =
+    Groups.new(candidates.map(at => twin_labels[at]), candidates.map(at => items[at].quality))
   kept = required + groups.first_rows.map(row => candidates[row])
 
   // The directions are settled first, without the qualities, so those can't change the largest

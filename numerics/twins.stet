@@ -23,18 +23,33 @@ pub type Groups {
 
 pub spec fn Groups.row_count(self) -> Int { @group_of.size }
 
-// The qualities must be above 0.
-pub fn Groups.new(rows: [[F64]], qualities: [F64]) -> Groups {
+// Labels each row with the position of the first row that's a multiple of it.
+pub fn labels(rows: [[F64]]) -> List<Int> {
+  claim result.size == rows.size
+  claim every label in result { 0 <= label < rows.size }
+
+  var known = Map<List<u64>, Int>(), found = List<Int>()
+  for row, features in rows {
+    invariant every _, label in known { 0 <= label < rows.size }
+
+    found.push(known.get_or_insert(direction_key(features), row))
+  }
+
+  found
+}
+
+// Rows with the same label form a group. The qualities must be above 0.
+pub fn Groups.new(rows: [Int], qualities: [F64]) -> Groups {
   require qualities.size == rows.size
   claim result.row_count() == rows.size
 
-  var known = Map<List<u64>, Int>()
+  var known = Map<Int, Int>()
   var first_rows = List<Int>(), group_of = List<Int>(), bests = List<F64>()
-  for row, features in rows {
+  for row, label in rows {
     invariant bests.size == first_rows.size
     invariant every _, group in known { 0 <= group < bests.size }
 
-    group = known.get_or_insert(direction_key(features), first_rows.size)
+    group = known.get_or_insert(label, first_rows.size)
     if group == first_rows.size {
       first_rows.push(row)
       bests.push(0.0)
