@@ -9,11 +9,10 @@ pub module
 must only panic explicitly
 
 import random
-import ./numerics/algebra
-import ./numerics/frame { Frame }
 import ./numerics/mixture
 import ./numerics/projection { Projection, no_row_is_left }
-import ./numerics/spectrum { Mode, rotations_did_not_converge }
+import ./numerics/span { Span }
+import ./numerics/spectrum { Factors, Mode, rotations_did_not_converge }
 import ./numerics/twins { Groups }
 
 // An item spans no volume, and so is never chosen, if its quality is 0 or its features are all 0.
@@ -125,7 +124,10 @@ pub fn Pool.new(take items: List<Item>, required: [Int] = [], banned: [Int] = []
   }
 
   twin_labels = twins.labels(items.map(item => item.features[..]))
-  modes = modes_of(items, twin_labels, kept, candidates)
+  (groups, leaders) = grouped(items, twin_labels, candidates)
+  span = span_of(items, kept, leaders)
+  check_spanned(span, kept)
+  modes = spread(groups, Factors.new(take span.frame, groups.qualities).modes())
   Pool { items, required: kept, banned, twin_labels, candidates, modes }
 }
 
@@ -149,7 +151,7 @@ fn banned_flags(banned: [Int], item_count: Size) -> List<Bool> fails PoolError {
 }
 
 // Returns the required items without repeats. If there are more of them than features, it keeps
-// just one too many. That's enough for `modes_of` to name one that's a mix of the others.
+// just one too many. That's enough for `check_spanned` to name one that's a mix of the others.
 fn checked_required(items: [Item], required: [Int], is_banned: [Bool]) -> List<Int>
     fails PoolError {
   proved require is_banned.size == items.size
@@ -174,40 +176,46 @@ fn checked_required(items: [Item], required: [Int], is_banned: [Bool]) -> List<I
   kept
 }
 
-// Returns the modes of what the candidates' vectors add to the span of the required ones.
-fn modes_of(items: [Item], twin_labels: [Int], required: [Int], candidates: [Int]) -> List<Mode>
-    fails PoolError {
-  proved require twin_labels.size == items.size
-  proved require every item in items { item.features.size == items[0].features.size }
-  proved require every at in required + candidates { 0 <= at < items.size }
-  claim succeeds or (fails :required_too_alike(at) and required.has(at))
-  claim if succeeds { required.size + result.size <= feature_count(items) }
-  claim if succeeds {
-    every mode in result { mode.shape.size == candidates.size }
-  }
+// Returns the candidates' groups of twins, and the first item of each.
+fn grouped(items: [Item], twin_labels: [Int], candidates: [Int]) -> (Groups, List<Int>) {
+  proved require twin_labels.size == items.size, all_exist(items, candidates)
 
   groups =
     Groups.new(candidates.map(at => twin_labels[at]), candidates.map(at => items[at].quality))
-  kept = required + groups.first_rows.map(row => candidates[row])
+  leaders = groups.first_rows.map(row => candidates[row])
+  (groups, leaders)
+}
 
-  // The directions are settled first, without the qualities, so those can't change the largest
-  // size.
-  width = feature_count(items)
-  var whole = Frame.new(kept.map(at => algebra.unit(items[at].features)), width)
-  _ = whole.span_first(whole.rows.size)
+// Turns modes that have an entry for each group into ones that have an entry for each candidate.
+fn spread(groups: Groups, modes: [Mode]) -> List<Mode> {
+  proved require every mode in modes { mode.shape.size == groups.first_rows.size }
 
-  var frame = whole.flattened()
-  pivots = frame.span_first(required.size)
+  modes.map(mode => Mode { log_strength: mode.log_strength, shape: groups.spread(mode.shape) })
+}
+
+fn span_of(items: [Item], fixed: [Int], others: [Int]) -> Span {
+  proved require every item in items { item.features.size == feature_count(items) }
+  proved require all_exist(items, fixed), all_exist(items, others)
+
+  Span.new(features_of(items, fixed), features_of(items, others), feature_count(items))
+}
+
+fn features_of(items: [Item], positions: [Int]) -> List<[F64]> {
+  proved require all_exist(items, positions)
+
+  positions.map(at => items[at].features[..])
+}
+
+// Checks that each required item, as one of the span's fixed rows, has used up a direction.
+fn check_spanned(span: Span, required: [Int]) fails PoolError {
+  claim succeeds or (fails :required_too_alike(at) and required.has(at))
+  claim if succeeds { required.size <= span.frame.rank }
+
   for row, at in required {
-    if not pivots.has(row) { fail :required_too_alike(at) }
+    if not span.fixed_pivots.has(row) { fail :required_too_alike(at) }
   }
 
-  // Each required item has used up a direction.
-  proof pigeonhole(range_list(0, required.size), row => row, pivots)
-  frame.remove_first(required.size)
-  spectrum.modes(frame, groups.qualities).map(mode => {
-    Mode { log_strength: mode.log_strength, shape: groups.spread(mode.shape) }
-  })
+  proof pigeonhole(range_list(0, required.size), row => row, span.fixed_pivots)
 }
 
 fn feature_count(items: [Item]) -> Size { items.first()?.features.size else 0 }
@@ -386,6 +394,10 @@ fn can_join(items: [Item], subset: [Int], at: Int) -> Bool {
 }
 
 // The claims above are written in terms of these definitions.
+
+spec fn all_exist(items: [Item], positions: [Int]) -> Bool {
+  every at in positions { 0 <= at < items.size }
+}
 
 // Every number is valid, and so is every position that's required or banned.
 pub spec fn is_well_formed(items: [Item], required: [Int], banned: [Int]) -> Bool {

@@ -25,17 +25,31 @@ const max_cosine = 1e-14
 // other, whatever their qualities. Setting it to zero instead could lower the largest size.
 const doubt_penalty = 2_000.0
 
-// Returns a mode for each direction that's left in the frame, which has a row for each quality.
-pub fn modes(take frame: Frame, qualities: [Quality]) -> List<Mode> {
-  require qualities.size == frame.rows.size
-  claim result.size <= old frame.width - old frame.rank
-  claim every mode in result { mode.shape.size == qualities.size }
+// The kernel as a column for each of its modes. That's half the work of finding the modes, and it
+// settles how many there are.
+pub type Factors { columns: List<Column>, pub readonly row_count: Size }
+  claim all_have_size(@columns, @row_count)
 
-  columns = weighted_columns(frame, qualities)
+// There's a mode for each direction that's left in the frame, which has a row for each quality.
+pub fn Factors.new(take frame: Frame, qualities: [Quality]) -> Factors {
+  require qualities.size == frame.rows.size
+  claim result.mode_count() <= old frame.width - old frame.rank
+  claim result.row_count == qualities.size
+
+  Factors { columns: weighted_columns(frame, qualities), row_count: qualities.size }
+}
+
+pub fn Factors.mode_count(self) -> Int { @columns.size }
+
+pub fn Factors.modes(take self) -> List<Mode> {
+  claim result.size == (old self).mode_count()
+  claim every mode in result { mode.shape.size == old @row_count }
+
+  Factors { columns, row_count } = take self
   (basis, small) = shorten(columns)
   perpendicular(small).map(column => {
     size = length(column.entries)
-    shape = combine(basis, column.entries.map(entry => entry / size), qualities.size)
+    shape = combine(basis, column.entries.map(entry => entry / size), row_count)
     Mode { log_strength: 2.0 * (column.log_scale + size.ln()), shape }
   })
 }

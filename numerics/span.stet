@@ -1,0 +1,23 @@
+// Works out which directions some rows add to others that are fixed. This is settled without the
+// qualities, so those can't change the largest size.
+
+import ./algebra
+import ./frame { Frame }
+
+pub data Span {
+  frame: Frame,             // The other rows, with the fixed rows' directions already taken.
+  fixed_pivots: List<Int>,  // The fixed rows that those directions came from.
+} where frame.rank == fixed_pivots.size
+
+pub fn Span.new(fixed: [[F64]], others: [[F64]], width: Size) -> Span {
+  proved require every row in fixed + others { row.size == width }
+  claim result.frame.rows.size == others.size and result.frame.width <= width
+
+  var whole = Frame.new((fixed + others).map(row => algebra.unit(row)), width)
+  _ = whole.span_first(whole.rows.size)
+
+  var frame = whole.flattened()
+  fixed_pivots = frame.span_first(fixed.size)
+  frame.remove_first(fixed.size)
+  Span { frame, fixed_pivots }
+}
