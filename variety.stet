@@ -237,11 +237,11 @@ pub fn Pool.largest_size(self) -> Int { @required.size + @modes.size }
 
 // Returns how many items a draw of this size adds to the required ones, or none if its size is
 // free.
-fn Pool.pick_count(self, size: Int?) -> Int? fails SizeError {
+fn pick_count(size: Int?, smallest: Size, largest: Int) -> Int? fails SizeError {
   fixed = try size
-  if fixed > @largest_size() { fail :too_large(@largest_size()) }
-  if fixed < @required.size { fail :too_small(@required.size) }
-  fixed - @required.size
+  if fixed > largest { fail :too_large(largest) }
+  if fixed < smallest { fail :too_small(smallest) }
+  fixed - smallest
 }
 
 // Returns each item's chance of being in a draw of this size, or of free size if there's none. They
@@ -275,17 +275,32 @@ pub fn Pool.chances(self, size: Int? = none) -> List<F64> fails SizeError {
     }
   }
 
-  mode_chances = mixture.chances(@modes, @pick_count(size))
-  var chances = List.filled(@items.size, 0.0)
-  for index, mode in @modes {
-    for row, at in @candidates {
+  count = pick_count(size, @required.size, @largest_size())
+  item_chances(@items.size, @required, @candidates, @modes, count)
+}
+
+fn item_chances(
+  item_count: Size,
+  required: [Int],
+  candidates: [Int],
+  modes: [Mode],
+  count: Int?,
+) -> List<F64> {
+  require 0 <= (count else 0) <= modes.size
+  proved require every at in required + candidates { 0 <= at < item_count }
+  proved require every mode in modes { mode.shape.size == candidates.size }
+
+  mode_chances = mixture.chances(modes, count)
+  var chances = List.filled(item_count, 0.0)
+  for index, mode in modes {
+    for row, at in candidates {
       chances[at] += mode_chances[index] * mode.shape[row] * mode.shape[row]
     }
   }
 
   // Rounding can take a certain item's total just past 1.
   for edit chance in chances { chance = chance.clamp(0.0, 1.0) }
-  for at in @required { chances[at] = 1.0 }
+  for at in required { chances[at] = 1.0 }
   chances
 }
 
@@ -305,7 +320,7 @@ pub fn Pool.draw(self, edit rng: random.Rng, size: Int? = none) -> List<Int> fai
 
   claim succeeds == @supports(size)
 
-  count = @pick_count(size)
+  count = pick_count(size, @required.size, @largest_size())
   @subset_for(count, List.filled_by(@numbers_needed(), _ => rng.float()))
 }
 
@@ -341,13 +356,14 @@ pub fn Pool.draw_with(self, numbers: [F64], size: Int? = none) -> List<Int>
     numbers.get(at) is some(number) and not (0.0 <= number < 1.0)
   }
 
-  count = @pick_count(size)
-  if numbers.size < @numbers_needed() { fail NumbersError.too_few_numbers(@numbers_needed()) }
-  if numbers.find_where(number => not (0.0 <= number < 1.0)) is some(at) {
-    fail NumbersError.bad_number(at)
-  }
-
+  count = pick_count(size, @required.size, @largest_size())
+  check_numbers(numbers, @numbers_needed())
   @subset_for(count, numbers)
+}
+
+fn check_numbers(numbers: [F64], needed: Int) fails NumbersError {
+  if numbers.size < needed { fail :too_few_numbers(needed) }
+  if numbers.find_where(number => not (0.0 <= number < 1.0)) is some(at) { fail :bad_number(at) }
 }
 
 // There's a number for each mode, and then one for each pick.
@@ -361,21 +377,40 @@ fn Pool.subset_for(self, count: Int?, numbers: [F64]) -> List<Int> {
   claim result.size <= @largest_size()
 
   chosen = mixture.choose(@modes, count, numbers)
-  var projection = Projection.new(@modes, chosen, @candidates.size), subset = copy @required
-  var picks = 0
+  projection = Projection.new(@modes, chosen, @candidates.size)
+  picked(@items, @required, @candidates, projection, numbers[@modes.size..][..chosen.size])
+}
+
+// Returns the required items, and a candidate for each number. The projection has a row for each
+// candidate, and a mode for each number.
+fn picked(
+  items: [Item],
+  required: [Int],
+  candidates: [Int],
+  take projection: Projection,
+  numbers: [F64],
+) -> List<Int> {
+  proved require is_allowed(items, [], required), all_exist(items, candidates)
+  proved require projection.weights.size == candidates.size
+  claim is_allowed(items, [], result) and result.is_sorted()
+  claim every at in required { result.has(at) }
+  claim every at in result { required.has(at) or candidates.has(at) }
+  claim result.size == required.size + numbers.size
+
+  var subset = copy required, picks = 0
 
   // Each pass rules out a row, so there are always enough passes.
-  for ruled_out in 0..@candidates.size + 1 {
-    invariant subset.size == @required.size + picks and picks <= chosen.size
-    invariant is_allowed(@items, @banned, subset)
-    invariant projection.rows_left() <= @candidates.size - ruled_out
+  for ruled_out in 0..candidates.size + 1 {
+    invariant subset.size == required.size + picks and picks <= numbers.size
+    invariant is_allowed(items, [], subset)
+    invariant projection.rows_left() <= candidates.size - ruled_out
 
-    if picks == chosen.size { break }
-    row = projection.propose(numbers[@modes.size + picks])
-    at = @candidates[row]
+    if picks == numbers.size { break }
+    row = projection.propose(numbers[picks])
+    at = candidates[row]
 
     // A twin of an item in the subset has no weight, but we don't leave that rule to rounding.
-    if can_join(@items, subset, at) {
+    if can_join(items, subset, at) {
       projection.pick(row)
       subset.push(at)
       picks += 1
