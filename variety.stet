@@ -8,6 +8,8 @@ pub module
 
 must only panic explicitly
 
+part offer, visit
+
 import random
 import ./numerics/mixture
 import ./numerics/projection { Projection, no_row_is_left }
@@ -18,12 +20,12 @@ import ./numerics/twins { Groups }
 // An item spans no volume, and so is never chosen, if its quality is 0 or its features are all 0.
 pub data Item { quality: F64, features: List<F64> }
 
-// Why a pool couldn't be made. Each case holds the position of an item.
+// Why a pool or a visit couldn't be made. Each case holds the position of an item.
 pub type PoolError =
   | bad_quality(Int)          // It's negative, infinite or not a number.
   | bad_feature(Int)          // One is infinite or not a number.
   | wrong_feature_count(Int)  // It differs from the first item's.
-  | no_such_item(Int)         // It's required or banned, but isn't a position in the list.
+  | no_such_item(Int)         // It's required, banned or seen, but isn't a position in the list.
   | required_and_banned(Int)
   | required_too_alike(Int)  // Its features are all 0, or a mix of the other required items'.
 
@@ -378,7 +380,7 @@ fn Pool.subset_for(self, count: Int?, numbers: [F64]) -> List<Int> {
 
   chosen = mixture.choose(@modes, count, numbers)
   projection = Projection.new(@modes, chosen, @candidates.size)
-  picked(@items, @required, @candidates, projection, numbers[@modes.size..][..chosen.size])
+  picked(@items, @required, [], @candidates, projection, numbers[@modes.size..][..chosen.size])
 }
 
 // Returns the required items, and a candidate for each number. The projection has a row for each
@@ -386,15 +388,21 @@ fn Pool.subset_for(self, count: Int?, numbers: [F64]) -> List<Int> {
 fn picked(
   items: [Item],
   required: [Int],
+  seen: [Int],
   candidates: [Int],
   take projection: Projection,
   numbers: [F64],
 ) -> List<Int> {
-  proved require is_allowed(items, [], required), all_exist(items, candidates)
+  proved require is_allowed(items, [], required),
+    all_exist(items, seen),
+    all_exist(items, candidates)
   proved require projection.weights.size == candidates.size
   claim is_allowed(items, [], result) and result.is_sorted()
   claim every at in required { result.has(at) }
-  claim every at in result { required.has(at) or candidates.has(at) }
+  claim every at in result {
+    required.has(at) or (candidates.has(at) and is_new(items, seen, at))
+  }
+
   claim result.size == required.size + numbers.size
 
   var subset = copy required, picks = 0
@@ -409,8 +417,9 @@ fn picked(
     row = projection.propose(numbers[picks])
     at = candidates[row]
 
-    // A twin of an item in the subset has no weight, but we don't leave that rule to rounding.
-    if can_join(items, subset, at) {
+    // A twin of an item that's in the subset or was seen has no weight, but we don't leave those
+    // rules to the arithmetic.
+    if can_join(items, subset, at) and can_join(items, seen, at) {
       projection.pick(row)
       subset.push(at)
       picks += 1
@@ -465,6 +474,13 @@ pub spec fn is_allowed(items: [Item], banned: [Int], subset: [Int]) -> Bool {
     and every a in subset {
       every b in subset { a == b or items[a].features != items[b].features }
     }
+}
+
+// The item wasn't seen, and nor was one with identical features.
+pub spec fn is_new(items: [Item], seen: [Int], at: Int) -> Bool {
+  0 <= at < items.size and every other in seen {
+    0 <= other < items.size and other != at and items[other].features != items[at].features
+  }
 }
 
 pub spec fn Pool.supports(self, size: Int?) -> Bool {

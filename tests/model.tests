@@ -125,3 +125,24 @@ pub fn item_chances(subsets: [Subset], item_count: Size) -> List<F64> {
 
   chances
 }
+
+// What a visitor asks of a pool, with the pool's own required and banned items joined in.
+pub data Request { wholes: List<Whole>, required: List<Int>, banned: List<Int>, seen: List<Int> }
+
+// Returns each subset that a visitor may be shown.
+pub fn Request.unseen_subsets(self) -> List<Subset> {
+  shut_out = List.filled_by(@wholes.size, at => at).filter(at => {
+    not @required.has(at) and @seen.any(other => is_multiple(@wholes[at], @wholes[other]))
+  })
+
+  possible_subsets(@wholes, @required, @banned + shut_out)
+}
+
+// Returns each subset that a visitor's draw of this size may give.
+pub fn Request.subsets(self, size: Int?) -> List<Subset> {
+  if size is some(fixed) { of_size(@unseen_subsets(), fixed) } else { @unseen_subsets() }
+}
+
+fn is_multiple(whole: Whole, of: Whole) -> Bool {
+  of.features.any(n => n != 0) and squared_volume([whole.features, of.features]) == 0.0
+}
