@@ -7,6 +7,7 @@ import ./frame { Frame }
 pub data Span {
   frame: Frame,             // The other rows, with the fixed rows' directions already taken.
   fixed_pivots: List<Int>,  // The fixed rows that those directions came from.
+  spanning: List<Int>,      // Some of the other rows, which add every direction that they all do.
 } where frame.rank == fixed_pivots.size
 
 pub fn Span.new(fixed: [[F64]], others: [[F64]], width: Size) -> Span {
@@ -14,10 +15,14 @@ pub fn Span.new(fixed: [[F64]], others: [[F64]], width: Size) -> Span {
   claim result.frame.rows.size == others.size and result.frame.width <= width
 
   var whole = Frame.new((fixed + others).map(row => algebra.unit(row)), width)
-  _ = whole.span_first(whole.rows.size)
+  pivots = whole.span_first(whole.rows.size)
+  spanning = pivots.filter(row => row >= fixed.size).map(row => row - fixed.size)
 
   var frame = whole.flattened()
   fixed_pivots = frame.span_first(fixed.size)
   frame.remove_first(fixed.size)
-  Span { frame, fixed_pivots }
+  Span { frame, fixed_pivots, spanning }
 }
+
+// How many directions the other rows add.
+pub fn Span.added(self) -> Int { @frame.width - @frame.rank }

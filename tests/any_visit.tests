@@ -24,6 +24,7 @@ fn any_request(wholes: [Whole], edit rng: random.Rng) -> (Pool, Request) {
         required: required + some_of(wholes, rng.below(3), edit rng),
         banned: banned + some_of(wholes, rng.below(2), edit rng),
         seen: some_of(wholes, 3, edit rng),
+        recent: rng.below(5),
       },
     )
   }
@@ -33,7 +34,7 @@ fn visit_for(pool: Pool, request: Request) -> Visit {
   from pool
 
   required = request.required[pool.required.size..]
-  Visit.new(pool, required, request.banned[pool.banned.size..], request.seen)
+  Visit.new(pool, required, request.banned[pool.banned.size..], request.seen, request.recent)
 }
 
 fn possible_request(wholes: [Whole], edit rng: random.Rng) -> (Pool, Request) {

@@ -127,7 +127,13 @@ pub fn item_chances(subsets: [Subset], item_count: Size) -> List<F64> {
 }
 
 // What a visitor asks of a pool, with the pool's own required and banned items joined in.
-pub data Request { wholes: List<Whole>, required: List<Int>, banned: List<Int>, seen: List<Int> }
+pub data Request {
+  wholes: List<Whole>,
+  required: List<Int>,
+  banned: List<Int>,
+  seen: List<Int>,
+  recent: Int,
+}
 
 // Returns each subset that a visitor may be shown.
 pub fn Request.unseen_subsets(self) -> List<Subset> {
@@ -140,7 +146,33 @@ pub fn Request.unseen_subsets(self) -> List<Subset> {
 
 // Returns each subset that a visitor's draw of this size may give.
 pub fn Request.subsets(self, size: Int?) -> List<Subset> {
-  if size is some(fixed) { of_size(@unseen_subsets(), fixed) } else { @unseen_subsets() }
+  pushing = @seen.last_items(@recent)
+  fixed = size else return @pushed_subsets(pushing)
+  for stopped in 0..=pushing.size {
+    subsets = of_size(@pushed_subsets(pushing[stopped..]), fixed)
+    if not subsets.is_empty() { return subsets }
+  }
+
+  []
+}
+
+// Weighs each subset by the volume that it spans with the pushing items, leaving out those that add
+// nothing to the required items or to each other.
+fn Request.pushed_subsets(self, pushing: [Int]) -> List<Subset> {
+  var extra = List<Int>()
+  for at in pushing {
+    if @volume_of(Set.of(@required).keys() + extra + [at]) > 0.0 { extra.push(at) }
+  }
+
+  @unseen_subsets().filter_map(subset => {
+    share = @volume_of(subset.members + extra) / @volume_of(subset.members)
+    if share == 0.0 { return none }
+    Subset { ..subset, log_weight: subset.log_weight + share.ln() }
+  })
+}
+
+fn Request.volume_of(self, members: [Int]) -> F64 {
+  squared_volume(members.map(at => @wholes[at].features))
 }
 
 fn is_multiple(whole: Whole, of: Whole) -> Bool {

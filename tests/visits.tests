@@ -1,8 +1,9 @@
 // The cases that visits were asked for with, and other small ones.
 
 import random
-import variety { Item, NumbersError, Pool, PoolError, SizeError, Visit }
-import ./cases { expect_near, item }
+import variety { Item, NumbersError, Pool, PoolError, RecentError, SizeError, Visit }
+import ./cases { expect_frequencies, expect_near, item }
+import ./model { Subset }
 
 fn items_a() -> List<Item> {
   [
@@ -14,7 +15,17 @@ fn items_a() -> List<Item> {
   ]
 }
 
+fn items_b() -> List<Item> {
+  [[1.0, 0.0, 0.0], [0.0, 1.0, 0.0], [0.0, 0.0, 1.0], [1.0, 1.0, 0.0], [1.0, 0.0, 1.0]].map(
+    row => item(row)
+  )
+}
+
 fn over(total: F64, parts: [F64]) -> List<F64> { parts.map(part => part / total) }
+
+fn subset(take members: List<Int>, weight: F64) -> Subset {
+  Subset { members, log_weight: weight.ln() }
+}
 
 test "a seen item is shut out, and so are its multiples" {
   pool = Pool.new(items_a())
@@ -28,6 +39,70 @@ test "a seen item's twins are shut out even if the pool would never offer it" {
   if not is_banned { items[0].quality = 0.0 }
   pool = Pool.new(items, banned: if is_banned { [0] } else { [] })
   expect_near(Visit.new(pool, seen: [0]).chances(size: 1), [0.0, 0.0, 0.0, 1.0])
+}
+
+test "a recent item pushes away its look-alikes, even if it's banned" {
+  pool = Pool.new(items_a(), banned: if each(false, true) { [0] } else { [] })
+  visit = Visit.new(pool, seen: [0], recent: 1)
+  expect_near(visit.chances(size: 1), over(203.0, [0.0, 50.0, 25.0, 0.0, 128.0]))
+  expect_near(visit.chances(), over(253.0, [0.0, 50.0, 25.0, 0.0, 128.0]))
+
+  var rng = random.new(1)
+  subsets = [subset([], 50.0), subset([1], 50.0), subset([2], 25.0), subset([4], 128.0)]
+  expect_frequencies(subsets, () => visit.draw(edit rng))
+}
+
+test "pushing never costs a page" {
+  pool = Pool.new(items_a())
+  visit = Visit.new(pool, seen: [0], recent: 1)
+  var rng = random.new(1)
+  expect visit.largest_size() == 2
+  expect visit.draw(edit rng, size: 3) fails :too_large(2)
+  expect_near(visit.chances(size: 2), over(101.0, [0.0, 97.0, 29.0, 0.0, 76.0]))
+
+  subsets = [subset([1, 2], 25.0), subset([1, 4], 72.0), subset([2, 4], 4.0)]
+  expect_frequencies(subsets, () => visit.draw(edit rng, size: 2))
+}
+
+test "the oldest entries stop pushing first, and only as many as have to" {
+  pool = Pool.new(items_b())
+  visit = Visit.new(pool, seen: [0, 1], recent: each(3, Int.max_value()))
+  expect_near(visit.chances(size: 1), over(3.0, [0.0, 0.0, 2.0, 0.0, 1.0]))
+  expect_near(visit.chances(size: 2), over(5.0, [0.0, 0.0, 4.0, 3.0, 3.0]))
+
+  other = Visit.new(pool, seen: each([1, 0].list(), [0, 1, 0].list()), recent: 3)
+  expect_near(other.chances(size: 2), over(3.0, [0.0, 0.0, 2.0, 3.0, 1.0]))
+
+  var rng = random.new(each(0..10))
+  expect visit.draw(edit rng, size: 3) == [2, 3, 4] and other.draw(edit rng, size: 3) == [2, 3, 4]
+}
+
+test "a required item appears even if it was seen, and pushing items may be like it" {
+  pool = Pool.new(items_a())
+  visit = Visit.new(pool, required: [3], seen: [0, 3], recent: 2)
+  var rng = random.new(1)
+  expect_near(visit.chances(size: 2), over(203.0, [0.0, 50.0, 25.0, 203.0, 128.0]))
+  expect visit.draw(edit rng, size: 1) == [3]
+  expect visit.draw(edit rng, size: 0) fails :too_small(1)
+}
+
+test "a visitor who has seen everything gets nothing, and the pool and other visits are as they were" {
+  pool = Pool.new(items_a())
+  earlier = Visit.new(pool, seen: [0])
+  visit = Visit.new(pool, seen: [0, 1, 2, 4], recent: 4)
+  var rng = random.new(1)
+  expect visit.largest_size() == 0
+  expect visit.draw(edit rng) == []
+  expect visit.draw(edit rng, size: 1) fails :too_large(0)
+  expect_near(pool.chances(size: 1), over(16.0, [1.0, 1.0, 1.0, 9.0, 4.0]))
+  expect_near(earlier.chances(size: 1), over(6.0, [0.0, 1.0, 1.0, 0.0, 4.0]))
+}
+
+test "a negative recent is refused" {
+  pool = Pool.new(items_a())
+  recent = each(-1, Int.min_value())
+  expect Visit.new(pool, recent: recent) fails RecentError.negative_recent(recent)
+  expect "{RecentError.negative_recent(-1)}" == "recent has to be 0 or more, not -1"
 }
 
 test "a visit's required and banned items join its pool's" {
