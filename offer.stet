@@ -10,26 +10,51 @@ type Offer {
   unpushed: Plan,
 }
 
-// The first half of the work of finding a kernel's modes.
-type Plan { groups: Groups, factors: Factors }
+// What the arithmetic has a row for. The pool's summary is far quicker, but can't always be
+// trusted.
+type Rows = summarized(Remainder) | grouped(Groups)
 
-type Kernel { groups: Groups, modes: List<Mode> }
+// The first half of the work of finding a kernel's modes.
+type Plan { rows: Rows, factors: Factors }
+
+type Kernel { rows: Rows, modes: List<Mode> }
 
 fn Plan.finished(take self) -> Kernel {
-  Kernel { groups: take @groups, modes: (take @factors).modes() }
+  Kernel { rows: take @rows, modes: (take @factors).modes() }
 }
 
 // Offers each of the pool's candidates that isn't shut out.
 fn Offer.new(pool: Pool, required: [Int], is_shut_out: [Bool]) -> Offer fails PoolError {
   from pool
 
-  candidates = pool.candidates.filter(at => not is_shut_out[at])
+  var candidates = List<Int>(), open_rows = List<Int>(), shut_rows = List<Int>()
+  for row, at in pool.candidates {
+    if is_shut_out[at] {
+      shut_rows.push(row)
+    } else {
+      open_rows.push(row)
+      candidates.push(at)
+    }
+  }
+
+  // If the required items may be too alike, a new pool's arithmetic decides, and names the item.
+  if span_of(pool.items, required, []).fixed_pivots.size == required.size
+      and pool.summary?.without(pool.modes, shut_rows, open_rows) is some(remainder)
+      and pool.quick_plan(remainder, required) is some(unpushed) {
+    return Offer { pool, candidates, spanning: pool.spanning, unpushed }
+  }
+
   (groups, leaders) = grouped(pool.items, pool.twin_labels, candidates)
   span = span_of(pool.items, required, leaders)
   check_spanned(span, required)
   spanning = span.spanning.map(row => leaders[row])
   factors = Factors.new(take span.frame, groups.qualities)
-  Offer { pool, candidates, spanning, unpushed: Plan { groups, factors } }
+  Offer { pool, candidates, spanning, unpushed: Plan { rows: :grouped(groups), factors } }
+}
+
+fn Pool.quick_plan(self, remainder: Remainder, fixed: [Int]) -> Plan? {
+  factors = try remainder.factors(features_of(@items, fixed), span_of(@items, fixed, @spanning))
+  Plan { rows: :summarized(remainder), factors }
 }
 
 // The most items that a draw can take from the offer.
@@ -39,13 +64,20 @@ fn Offer.room(self) -> Int { @unpushed.factors.mode_count() }
 // are about as close as the tolerance.
 fn Offer.likely_room(self, fixed: [Int]) -> Int { span_of(@pool.items, fixed, @spanning).added() }
 
-fn Offer.kernel(self, required: [Int], pushing: [Int]) -> Kernel {
-  if pushing.is_empty() { return @unpushed.finished() }
+fn Offer.plan(self, fixed: [Int]) -> Plan {
+  if @unpushed.rows is :summarized(remainder) and @pool.quick_plan(remainder, fixed) is some(plan) {
+    return plan
+  }
 
   (groups, leaders) = grouped(@pool.items, @pool.twin_labels, @candidates)
-  span = span_of(@pool.items, required + pushing, leaders)
+  span = span_of(@pool.items, fixed, leaders)
   factors = Factors.new(take span.frame, groups.qualities)
-  var kernel = Plan { groups, factors }.finished()
+  Plan { rows: :grouped(groups), factors }
+}
+
+fn Offer.kernel(self, required: [Int], pushing: [Int]) -> Kernel {
+  if pushing.is_empty() { return (copy @unpushed).finished() }
+  var kernel = @plan(required + pushing).finished()
 
   // Items that are about as close as the tolerance can be counted as one direction without the
   // pushing items, and as two with them. The weakest modes come last.
@@ -70,4 +102,9 @@ fn Offer.kernel_for(self, count: Int, required: [Int], entries: [Int]) -> Kernel
 }
 
 // Returns some of a kernel's modes, with an entry for each candidate.
-fn Kernel.spread(self, modes: [Mode]) -> List<Mode> { spread(@groups, modes) }
+fn Offer.spread(self, rows: Rows, modes: [Mode]) -> List<Mode> {
+  match rows {
+    :summarized(remainder) => remainder.spread(@pool.modes, modes)
+    :grouped(groups) => spread(groups, modes)
+  }
+}

@@ -15,6 +15,7 @@ import ./numerics/mixture
 import ./numerics/projection { Projection, no_row_is_left }
 import ./numerics/span { Span }
 import ./numerics/spectrum { Factors, Mode, rotations_did_not_converge }
+import ./numerics/summary { Remainder, Summary }
 import ./numerics/twins { Groups }
 
 // An item spans no volume, and so is never chosen, if its quality is 0 or its features are all 0.
@@ -77,6 +78,8 @@ pub type Pool {
   twin_labels: List<Int>,  // Items have the same label if their features are multiples.
   candidates: List<Int>,   // The items that a draw may add. A mode has an entry for each.
   modes: List<Mode>,
+  spanning: List<Int>,  // A few candidates that add every direction that they all do.
+  summary: Summary?,    // Visits are quick if there is one.
 }
   claim is_allowed(@items, @banned, @required)
   claim @twin_labels.size == @items.size
@@ -129,8 +132,16 @@ pub fn Pool.new(take items: List<Item>, required: [Int] = [], banned: [Int] = []
   (groups, leaders) = grouped(items, twin_labels, candidates)
   span = span_of(items, kept, leaders)
   check_spanned(span, kept)
-  modes = spread(groups, Factors.new(take span.frame, groups.qualities).modes())
-  Pool { items, required: kept, banned, twin_labels, candidates, modes }
+  spanning = span.spanning.map(row => leaders[row])
+  group_modes = Factors.new(take span.frame, groups.qualities).modes()
+  summary = if span.is_clear {
+    Summary.new(features_of(items, leaders), feature_count(items), groups.qualities, group_modes)
+  } else {
+    none
+  }
+
+  modes = spread(groups, group_modes)
+  Pool { items, required: kept, banned, twin_labels, candidates, modes, spanning, summary }
 }
 
 fn banned_flags(banned: [Int], item_count: Size) -> List<Bool> fails PoolError {

@@ -20,3 +20,31 @@ test "a refusal says what to change" {
   expect "{NumbersError.too_few_numbers(8)}" == "a draw needs 8 random numbers"
   expect "{NumbersError.bad_number(1)}" == "random number 1 has to be at least 0 and less than 1"
 }
+
+fn Visit.is_quick(self) -> Bool { @all_pushing.rows is :summarized(_) }
+
+// Returns 300 items of 12 features, rated 1 to 5, which span `rank` directions.
+fn rated_items(rank: Size) -> List<Item> {
+  var rng = random.new(1)
+  List.filled_by(300, _ => {
+    parts = List.filled_by(rank, _ => rng.normal())
+    Item {
+      quality: F64(rng.between(1, 5)),
+      features: List.filled_by(12, at => F64(at + 1) * parts[at % rank]),
+    }
+  })
+}
+
+test "an ordinary visit works from its pool's summary" {
+  pool = Pool.new(rated_items(each(12, 7)), required: [0])
+  seen = List.filled_by(100, at => 100 + at)
+  expect Visit.new(pool, [1, 2], [3, 4], seen, recent: each(0, 3, 100)).is_quick()
+}
+
+test "a visit doesn't trust the summary once an item that outweighed the rest is gone" {
+  var items = rated_items(12)
+  items[0].quality = 1e5
+  pool = Pool.new(items)
+  expect Visit.new(pool, banned: [1]).is_quick()
+  expect not Visit.new(pool, banned: [0]).is_quick()
+}

@@ -65,7 +65,7 @@ pub fn Visit.largest_size(self) -> Int { @required.size + @offer.room() }
 pub fn Visit.chances(self, size: Int? = none) -> List<F64> fails SizeError {
   count = pick_count(size, @required.size, @largest_size())
   kernel = @kernel_for(count)
-  modes = kernel.spread(kernel.modes)
+  modes = @offer.spread(kernel.rows, kernel.modes)
   item_chances(@offer.pool.items.size, @required, @offer.candidates, modes, count)
 }
 
@@ -106,7 +106,7 @@ fn Visit.subset_for(self, count: Int?, numbers: [F64]) -> List<Int> {
 
   kernel = @kernel_for(count)
   chosen = mixture.choose(kernel.modes, count, numbers).map(index => kernel.modes[index])
-  modes = kernel.spread(chosen)
+  modes = @offer.spread(kernel.rows, chosen)
   projection =
     Projection.new(modes, List.filled_by(modes.size, index => index), @offer.candidates.size)
   picks = numbers[@offer.room()..][..chosen.size]

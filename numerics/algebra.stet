@@ -59,3 +59,18 @@ pub fn combine(vectors: [List<F64>], factors: [F64], size: Size) -> List<F64> {
   for at, vector in vectors { add_scaled(edit total, factors[at], vector) }
   total
 }
+
+// Does what `combine` does for each list of factors. It works on a short stretch of the vectors at
+// a time, so they're read from memory just once.
+pub fn combine_all(vectors: [[F64]], factor_lists: [List<F64>], size: Size) -> List<List<F64>> {
+  var totals = List.filled(factor_lists.size, List.filled(size, 0.0))
+  for start in 0..size by 512 {
+    end = min(start + 512, size)
+    for index, factors in factor_lists {
+      edit total = totals[index][start..end]
+      for at, vector in vectors { add_scaled(edit total, factors[at], vector[start..end]) }
+    }
+  }
+
+  totals
+}

@@ -124,6 +124,16 @@ pub fn Frame.span_first(edit self, count: Size) -> List<Int> {
   pivots
 }
 
+// The shortest leftover that a direction came from, or 1 if there are none.
+pub fn Frame.least_pivot(self) -> F64 {
+  var least = 1.0
+  for at, pivot_row in @pivot_rows { least = min(least, pivot_row[at].abs()) }
+  least
+}
+
+// Whether every row is so far inside the tolerance that other pivots would give the same rank.
+pub fn Frame.is_clear(self) -> Bool { @leftovers.all(leftover => leftover <= tolerance / 100.0) }
+
 pub fn Frame.remove_first(edit self, count: Size) {
   require count <= @rows.size
 

@@ -41,6 +41,11 @@ pub fn Factors.new(take frame: Frame, qualities: [Quality]) -> Factors {
 
 pub fn Factors.mode_count(self) -> Int { @columns.size }
 
+// This is roughly half the weakest mode's `log_strength`.
+pub fn Factors.least_log_scale(self) -> F64 {
+  @columns.map(column => column.log_scale).min() else F64.infinity()
+}
+
 pub fn Factors.modes(take self) -> List<Mode> {
   claim result.size == (old self).mode_count()
   claim every mode in result { mode.shape.size == old @row_count }

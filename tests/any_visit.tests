@@ -3,7 +3,35 @@
 import random
 import variety { Pool, PoolError, Visit }
 import ./cases { expect_near }
+import ./mixes
 import ./model { Request, Whole }
+import ./near_twins
+
+// Returns items of any of the kinds that pools are tested with. Half get new qualities, which are
+// about as far apart as a pool's summary can take.
+fn any_items(edit rng: random.Rng) -> List<Whole> {
+  var wholes = match rng.below(4) {
+    0 => near_twins.near_twins(edit rng)
+    1 => mixes.twins_and_mixes(edit rng).map(features => Whole { quality: 1e30, features })
+    else => cases.awkward_items(edit rng)
+  }
+
+  if rng.chance(0.5) {
+    spread = rng.between(0, 7)
+    for edit whole in wholes { whole.quality = 10.0.pow(F64(spread) * rng.float()) }
+  }
+
+  wholes
+}
+
+// The model knows nothing of the tolerance, so it can't give the chances of nearer items.
+fn items_outside_tolerance(edit rng: random.Rng) -> (List<Whole>, F64) {
+  loop {
+    wholes = any_items(edit rng)
+    gap = model.narrowest_gap(wholes)
+    if gap >= 1.01e-9 { return (wholes, gap) }
+  }
+}
 
 // Returns up to `most` positions, which may repeat.
 fn some_of(wholes: [Whole], most: Int, edit rng: random.Rng) -> List<Int> {
@@ -54,7 +82,8 @@ fn sizes_of(visit: Visit) -> List<Int?> {
 test "with nothing seen, a visit answers and refuses as a new pool does" (seed: Int) {
   var rng = random.new(seed)
   for _ in 0..20 {
-    (pool, request) = any_request(cases.awkward_items(edit rng), edit rng)
+    wholes = any_items(edit rng)
+    (pool, request) = any_request(wholes, edit rng)
     unseen = Request { ..request, seen: [] }
     joined = Pool.new(pool.items, request.required, request.banned) catch refusal {
       expect visit_for(pool, unseen) fails PoolError(problem) and problem == refusal
@@ -63,18 +92,23 @@ test "with nothing seen, a visit answers and refuses as a new pool does" (seed: 
 
     visit = visit_for(pool, unseen)
     expect visit.largest_size() == joined.largest_size()
-    for size in sizes_of(visit) { expect_near(visit.chances(size), joined.chances(size)) }
+    gap = model.narrowest_gap(wholes)
+    for size in sizes_of(visit) {
+      expect_near(visit.chances(size), joined.chances(size), near_twins.allowed_error(gap))
+    }
   }
 }
 
 test "a visit's chances match a sum over every subset" (seed: Int) {
   var rng = random.new(seed)
   for _ in 0..10 {
-    (pool, request) = possible_request(cases.awkward_items(edit rng), edit rng)
+    (wholes, gap) = items_outside_tolerance(edit rng)
+    (pool, request) = possible_request(wholes, edit rng)
     visit = visit_for(pool, request)
     expect visit.largest_size() == model.largest_size(request.unseen_subsets())
     for size in sizes_of(visit) {
-      expect_near(visit.chances(size), model.item_chances(request.subsets(size), pool.items.size))
+      expected = model.item_chances(request.subsets(size), wholes.size)
+      expect_near(visit.chances(size), expected, near_twins.allowed_error(gap))
     }
   }
 }
@@ -103,5 +137,21 @@ test "no random numbers give a visitor a subset that the model rules out" (seed:
     var same_rng = copy rng
     numbers = List.filled_by(visit.numbers_needed() + 3, _ => same_rng.float())
     expect visit.draw_with(numbers, size) == visit.draw(edit rng, size)
+  }
+}
+
+test "however near the twins are, pushing leaves the largest size alone, and every size works" (
+  seed: Int,
+) {
+  var rng = random.new(seed)
+  for _ in 0..10 {
+    (pool, request) = any_request(any_items(edit rng), edit rng)
+    visit = visit_for(pool, request) catch _ { continue }
+    expect visit.largest_size() == visit_for(pool, Request { ..request, recent: 0 }).largest_size()
+    for size in visit.required.size..=visit.largest_size() {
+      expect visit.chances(size).sum().is_near(F64(size), 1e-10)
+      numbers = cases.edgy_numbers(edit rng, visit.numbers_needed())
+      expect visit.draw_with(numbers, size).size == size
+    }
   }
 }

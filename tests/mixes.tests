@@ -47,7 +47,7 @@ fn plus(large: [Int], factor: Int, small: [Int]) -> List<Int> {
 
 // Returns two near twins, and then some of these in any order: their difference, two other items,
 // and mixes of the difference with a little of one or both of those.
-fn twins_and_mixes(edit rng: random.Rng) -> List<List<Int>> {
+pub fn twins_and_mixes(edit rng: random.Rng) -> List<List<Int>> {
   width = rng.between(3, 5)
   [base, difference, second, third] = List.filled_by(
     4,

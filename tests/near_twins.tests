@@ -7,7 +7,7 @@ import ./model { Subset, Whole }
 
 // Returns up to 6 items, of which about half differ from another by as little as one part in 1e13.
 // That difference is often along a third item.
-fn near_twins(edit rng: random.Rng) -> List<Whole> {
+pub fn near_twins(edit rng: random.Rng) -> List<Whole> {
   scale = 10.pow(rng.between(3, 13))
   width = rng.between(2, 4)
   spread = [0.0, 1.0, 8.0, 30.0, 300.0][rng.below(5)]
@@ -42,7 +42,7 @@ fn pool_outside_tolerance(edit rng: random.Rng) -> (Pool, List<Subset>, F64) {
 }
 
 // README.md gives this limit.
-fn allowed_error(gap: F64) -> F64 { max(1e-10, 1e-14 / gap) }
+pub fn allowed_error(gap: F64) -> F64 { max(1e-10, 1e-14 / gap) }
 
 test "three items that are 1e-8 apart have chances that are right to within 1e-8" {
   rows = [[0.3, 0.7, 0.1], [0.30000001, 0.7, 0.1], [0.3, 0.7, 0.10000001]]

@@ -137,3 +137,33 @@ test "a visit to a pool with no items has only the empty draw" {
   var rng = random.new(1)
   expect visit.draw(edit rng) == [] and visit.chances(size: 0) == []
 }
+
+test "a visit is exact when it shuts out or pushes away items that are far better than the rest" {
+  best = each(1e3, 1e5, 1e8, 1e20, F64.max_value())
+  pool = Pool.new([
+    item([3.0, 4.0, 0.0], best),
+    item([0.0, 0.0, 1.0], best),
+    item([3.0, 4.0, 5.0], best),
+    item([1.0, 0.0, 0.0]),
+    item([0.0, 1.0, 0.0]),
+  ])
+  expect_near(Visit.new(pool, banned: [0, 1, 2]).chances(size: 1), [0.0, 0.0, 0.0, 0.5, 0.5])
+  expect_near(
+    Visit.new(pool, seen: [0, 1], recent: 2).chances(size: 1),
+    over(25.0, [0.0, 0.0, 0.0, 16.0, 9.0]),
+  )
+}
+
+test "a visit's largest size is a new pool's, even where the tolerance decides it" {
+  pool = Pool.new([item([1.0, 0.0]), item([1.0, 0.9e-9]), item([1.0, -0.9e-9])])
+  expect pool.largest_size() == 1 and Pool.new(pool.items, banned: [0]).largest_size() == 2
+  expect Visit.new(pool, banned: [0]).largest_size() == 2
+}
+
+test "pushing doesn't take a draw past the largest size, even where the tolerance decides it" {
+  rows = [[1.0, 0.0, 0.0], [1.0, 0.9e-9, 0.0], [1.0, -0.9e-9, 0.0], [1.0, 1.0, 1.0]]
+  pool = Pool.new(rows.map(row => item(row, 1e30)))
+  visit = Visit.new(pool, seen: [3], recent: 1)
+  var rng = random.new(1)
+  expect visit.largest_size() == 1 and visit.draw(edit rng).size == 1
+}

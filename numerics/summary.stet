@@ -1,0 +1,139 @@
+// A few rows that stand in for all of a pool's, so that a visit needn't work through those again.
+//
+// Let A be the matrix of the items' vectors, and U the matrix of the modes' shapes. Apart from the
+// required items' directions, A = U M, where M has just a row for each mode. Fixing more items only
+// changes M. Leaving items out takes rows from U, and a small matrix makes its columns
+// perpendicular again. So the modes of the new M, times the new U, are the modes of the new A.
+//
+// The price is that M mixes the items together. Its rounding errors are in proportion to all their
+// qualities, so it can only be trusted for modes that aren't far weaker than those.
+
+import math
+import ./algebra { combine, combine_all, divide, length }
+import ./span { Span }
+import ./spectrum { Factors, Mode }
+import ./twins { Quality }
+
+// The weakest that a mode can be, as a fraction of the items' total quality. Errors are about 1e-16
+// divided by that fraction.
+const least_fraction = 1e-5
+
+// Near twins among the fixed items divide the errors by their distance too. With at least this much
+// of the product, an item that's a mix of them keeps too little weight to be picked.
+const least_product = 1e-8
+
+// How much leaving items out may magnify the errors. It has no limit if they take a direction away.
+const most_growth = 1e3
+
+// So many rows fit in the processor's nearest cache.
+const block_size = 32
+
+pub type Summary {
+  rows: List<List<F64>>,  // This is M, divided by the total quality.
+  width: Size,
+  total: Quality,
+}
+
+// The modes must be those of these rows and qualities. Returns none if one is too weak to trust.
+pub fn Summary.new(rows: [[F64]], width: Size, qualities: [Quality], modes: [Mode]) -> Summary? {
+  best = try qualities.map(quality => quality.best).max()
+  boost = length(qualities.map(quality => quality.over(Quality { best, boost: 1.0 })))
+  total = Quality { best, boost }
+  if modes.any(mode => (0.5 * mode.log_strength - total.ln()).exp() < least_fraction) {
+    return none
+  }
+
+  var sums = List.filled(modes.size, List.filled(width, 0.0))
+  for start in 0..rows.size by block_size {
+    end = min(start + block_size, rows.size)
+    vectors = List.filled_by(end - start, at => {
+      weight = qualities[start + at].over(total)
+      algebra.unit(rows[start + at]).map(entry => weight * entry)
+    })
+
+    for index, mode in modes {
+      algebra.add_scaled(edit sums[index], 1.0, combine(vectors, mode.shape[start..end], width))
+    }
+  }
+
+  Summary { rows: sums, width, total }
+}
+
+// The summary of the rows that are left when some are taken out.
+pub type Remainder {
+  summary: Summary,
+  mixes: List<List<F64>>,  // Each column of the new U, as a mix of the old ones.
+  open_rows: List<Int>,
+  row_count: Size,
+}
+
+// The modes must be the summary's own, and the two lists must share out their shapes' entries.
+// Returns none if the rows that are shut were nearly all that the pool had in some direction.
+pub fn Summary.without(
+  self,
+  modes: [Mode],
+  shut_rows: [Int],
+  take open_rows: List<Int>,
+) -> Remainder? {
+  // The shapes' dot products are now those of the identity, less those of the lost entries. This is
+  // Cholesky's decomposition of them, and its inverse.
+  lost = modes.map(mode => shut_rows.map(row => mode.shape[row]))
+  var rows = List.filled(modes.size, List.filled(@width, 0.0))
+  var lower = List<List<F64>>(), mixes = List<List<F64>>(), growth = 0.0
+  for index in 0..modes.size {
+    var parts = List<F64>()
+    for earlier, others in lower {
+      overlap = -math.dot(lost[index], lost[earlier]) - math.dot(parts, others[..earlier])
+      parts.push(overlap / others[earlier])
+    }
+
+    size = (1.0 - math.dot(lost[index], lost[index]) - math.dot(parts, parts)).sqrt()
+    var mix = combine(mixes, parts, modes.size)
+    mix[index] = -1.0
+    divide(edit mix, -size)
+
+    // This also stops if the size is 0 or a NaN.
+    growth += math.dot(mix, mix) - 1.0
+    if not (growth <= most_growth) { return none }
+
+    parts.push(size)
+    for earlier, part in parts { algebra.add_scaled(edit rows[earlier], part, @rows[index]) }
+    lower.push(parts)
+    mixes.push(mix)
+  }
+
+  Remainder {
+    summary: Summary { ..self, rows },
+    mixes,
+    row_count: shut_rows.size + open_rows.size,
+    open_rows,
+  }
+}
+
+// Returns the factors of the remaining rows, given the fixed ones. `real` must be for the same
+// fixed rows, and for real rows that span the remaining ones. Returns none if they can't be
+// trusted.
+pub fn Remainder.factors(self, fixed: [[F64]], real: Span) -> Factors? {
+  Summary { rows, width, total } = @summary
+  qualities = rows.map(row => Quality { ..total, boost: total.boost * length(row) })
+  span = Span.new(fixed, rows.map(row => row[..]), width)
+  factors = Factors.new(take span.frame, qualities)
+
+  fraction = min(1.0, (factors.least_log_scale() - total.ln()).exp())
+  is_trusted = real.is_clear
+    and factors.mode_count() == real.added()
+    and fraction >= least_fraction
+    and fraction * real.frame.least_pivot() >= least_product
+  if is_trusted { factors } else { none }
+}
+
+// Turns modes of those factors into ones that have an entry for each open row. `originals` must be
+// the summary's own modes.
+pub fn Remainder.spread(self, originals: [Mode], modes: [Mode]) -> List<Mode> {
+  factors = modes.map(mode => combine(@mixes, mode.shape, originals.size))
+  shapes = combine_all(originals.map(mode => mode.shape[..]), factors, @row_count)
+  List.filled_by(modes.size, index => Mode {
+    log_strength: modes[index].log_strength,
+    shape: @open_rows.map(row => shapes[index][row]),
+  })
+}
