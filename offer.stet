@@ -38,9 +38,10 @@ fn Offer.new(pool: Pool, required: [Int], is_shut_out: [Bool]) -> Offer fails Po
   }
 
   // If the required items may be too alike, a new pool's arithmetic decides, and names the item.
-  if span_of(pool.items, required, []).fixed_pivots.size == required.size
+  real = span_of(pool.items, required, pool.spanning)
+  if real.fixed_pivots.size == required.size
       and pool.summary?.without(pool.modes, shut_rows, open_rows) is some(remainder)
-      and pool.quick_plan(remainder, required) is some(unpushed) {
+      and quick_plan(pool.items, remainder, required, real) is some(unpushed) {
     return Offer { pool, candidates, spanning: pool.spanning, unpushed }
   }
 
@@ -52,8 +53,10 @@ fn Offer.new(pool: Pool, required: [Int], is_shut_out: [Bool]) -> Offer fails Po
   Offer { pool, candidates, spanning, unpushed: Plan { rows: :grouped(groups), factors } }
 }
 
-fn Pool.quick_plan(self, remainder: Remainder, fixed: [Int]) -> Plan? {
-  factors = try remainder.factors(features_of(@items, fixed), span_of(@items, fixed, @spanning))
+// `real` is the span of the fixed items and the pool's spanning ones.
+fn quick_plan(items: [Item], remainder: Remainder, fixed: [Int], real: Span) -> Plan? {
+  pivots = real.fixed_pivots.map(row => fixed[row])
+  factors = try remainder.factors(features_of(items, pivots), real)
   Plan { rows: :summarized(remainder), factors }
 }
 
@@ -65,8 +68,9 @@ fn Offer.room(self) -> Int { @unpushed.factors.mode_count() }
 fn Offer.likely_room(self, fixed: [Int]) -> Int { span_of(@pool.items, fixed, @spanning).added() }
 
 fn Offer.plan(self, fixed: [Int]) -> Plan {
-  if @unpushed.rows is :summarized(remainder) and @pool.quick_plan(remainder, fixed) is some(plan) {
-    return plan
+  if @unpushed.rows is :summarized(remainder) {
+    real = span_of(@pool.items, fixed, @spanning)
+    if quick_plan(@pool.items, remainder, fixed, real) is some(plan) { return plan }
   }
 
   (groups, leaders) = grouped(@pool.items, @pool.twin_labels, @candidates)
@@ -89,11 +93,11 @@ fn Offer.kernel(self, required: [Int], pushing: [Int]) -> Kernel {
 fn Offer.kernel_for(self, count: Int, required: [Int], entries: [Int]) -> Kernel {
   require 0 <= count <= @room()
 
+  starts = List.filled_by(entries.size, at => at)
+
   // If the likely room was too hopeful, the next pass aims higher.
   for aim in count..@room() + 1 {
-    stopped = List
-      .filled_by(entries.size, at => at)
-      .partition_point(first => @likely_room(required + entries[first..]) < aim)
+    stopped = starts.partition_point(first => @likely_room(required + entries[first..]) < aim)
     kernel = @kernel(required, entries[stopped..])
     if kernel.modes.size >= count { return kernel }
   }
