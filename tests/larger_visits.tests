@@ -1,9 +1,11 @@
 // Visits to pools that are too large for the model, compared with new pools.
 
+import cores
 import random
 import variety { Pool, Visit }
 import ./cases { expect_near }
 import ./larger { Kind, items_of }
+import ./twins { leaning_items }
 
 test "with nothing seen, a visit to any kind of pool answers as a new pool does" {
   var rng = random.new(1)
@@ -44,4 +46,30 @@ test "a visitor can page through a pool until nothing is left, and never sees a 
 
   distinct = Set.of(items.map(item => item.features.map(feature => feature.bits())))
   expect seen.size == distinct.size and Set.of(seen.map(at => at % 60)).size == seen.size
+}
+
+test "a draw of the largest size works when leaning items push" {
+  items = leaning_items(140, each(0.48, 0.506))
+  pool = Pool.new(items + items)
+  visit = Visit.new(pool, seen: List.filled_by(20, at => 7 * at), recent: 20)
+  var rng = random.new(1)
+  for size in [visit.largest_size() - 1, visit.largest_size()] {
+    expect visit.draw(edit rng, size).size == size
+  }
+}
+
+fn page_for(pool: Pool, visitor: Int) -> List<Int> {
+  var rng = random.new(visitor)
+  seen = List.filled_by(20, _ => rng.below(100))
+  Visit.new(pool, [100 + visitor], [110 + visitor], seen, recent: 10).draw(edit rng, size: 10)
+}
+
+test "visitors who share a pool at the same time get the pages that they would alone" {
+  var rng = random.new(1)
+  items = items_of(:scattered, 0.35, edit rng)
+  pool = Pool.new(items)
+  visitors = [0, 1, 2, 3]
+  alone = visitors.map(visitor => page_for(Pool.new(items), visitor))
+  expect cores.map(visitors, visitor => page_for(pool, visitor)) == alone
+  expect pool.chances() == Pool.new(items).chances()
 }

@@ -8,7 +8,7 @@ import ./larger { Kind, items_of }
 // Returns Kahan's matrix, in which each item leans away from every direction before its own. None
 // is near the span of those before it, but errors grow by a factor of 1 + `lean` at each. The first
 // feature and the qualities are there to have them taken in order.
-fn leaning_items(count: Size, lean: F64) -> List<Item> {
+pub fn leaning_items(count: Size, lean: F64) -> List<Item> {
   shrink = (1.0 - lean * lean).sqrt()
   leaning = List.filled_by(count, row => {
     features = List.filled_by(count, at => {
