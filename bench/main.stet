@@ -1,7 +1,8 @@
-// Times the package on random items. Its arguments are the item count and the feature count.
+// Times the package on random items, rated 1 to 5. Its arguments are the item count and the feature
+// count.
 
 import random
-import variety { Item, Pool }
+import variety { Item, Pool, Visit }
 
 fn main() -> u8 {
   [item_count, feature_count] = Env.args().filter_map(arg => Size.of(try arg.to_int())) else {
@@ -11,7 +12,7 @@ fn main() -> u8 {
 
   var rng = random.new(1)
   items = List.filled_by(item_count, _ => Item {
-    quality: rng.normal().exp(),
+    quality: 1.0 + 4.0 * rng.float(),
     features: List.filled_by(feature_count, _ => rng.normal()),
   })
 
@@ -29,5 +30,22 @@ fn main() -> u8 {
     Console.print("chances at {size}: {Clock.monotonic() - start}, adding up to {total}")
   }
 
+  time_visits(pool, edit rng)
   0
+}
+
+// Each visit has 2 required items, 100 banned and 500 seen.
+fn time_visits(pool: Pool, edit rng: random.Rng) {
+  positions = rng.sample(List.filled_by(pool.items.size, at => at), 602)
+  if positions.size < 602 or pool.largest_size() < 10 { return }
+  for recent in [10, 500] {
+    var start = Clock.monotonic()
+    visit = Visit.new(pool, positions[..2], positions[2..102], positions[102..], recent)
+    _ = visit.draw(edit rng, size: 10)
+    Console.print("a visit and a draw of 10, with {recent} recent: {Clock.monotonic() - start}")
+
+    start = Clock.monotonic()
+    total = visit.chances(size: 10).sum()
+    Console.print("its chances: {Clock.monotonic() - start}, adding up to {total}")
+  }
 }

@@ -13,14 +13,17 @@ cd shop
 stet add "$package" local/variety
 
 cat > src/main.stet <<'END'
-import local/variety { Item, Pool }
+import local/variety { Item, Pool, Visit }
 import random
 
 fn main() {
   pool = Pool.new([Item { quality: 1.0, features: [1.0] }])
   var rng = random.new(1)
   Console.print("{pool.draw(edit rng, size: 1)} {pool.draw_with([0.9, 0.9])} {pool.chances()}")
+  visit = Visit.new(pool, seen: [0], recent: 1)
+  Console.print("{visit.draw(edit rng)} {visit.draw_with([])} {visit.chances()}")
 }
 END
 stet prove
-test "$(stet run)" = "[0] [] [0.5]"
+test "$(stet run)" = "[0] [] [0.5]
+[] [] [0]"

@@ -1,8 +1,9 @@
-// Makes pools from every mix of long and short arguments, whether they're accepted or not. Each
-// takes a fraction of a second, and would take minutes if its time grew with the square of a list.
+// Makes pools and visits from every mix of long and short arguments, whether they're accepted or
+// not. Each takes a fraction of a second, and would take minutes if its time grew with the square
+// of a list.
 
 import tasks
-import variety { Item, Pool }
+import variety { Item, Pool, PoolError, Visit }
 
 const half = 200_000
 
@@ -32,10 +33,28 @@ fn is_accepted(items: [Item], required: [Int], banned: [Int]) -> Bool {
   true
 }
 
+// With a long list pushing, the largest size needs a search for how many entries have to stop.
+fn is_visit_accepted(pool: Pool, required: [Int], banned: [Int], seen: [Int]) -> Bool {
+  visit = Visit.new(
+    pool,
+    required,
+    banned,
+    seen,
+    recent: seen.size,
+  ) catch PoolError.required_too_alike(_) {
+    return false
+  }
+
+  _ = visit.chances(visit.largest_size())
+  _ = visit.draw_with(List.filled(visit.numbers_needed(), 0.5), visit.largest_size())
+  true
+}
+
 fn main() {
   for features in Features.all {
     items =
       List.filled_by(2 * half, at => Item { quality: 1.0, features: features_of(features, at) })
+    pool = Pool.new(items)
     for required in Positions.all {
       for banned in Positions.all {
         Log.line("{features.name} features, {required.name} required, {banned.name} banned")
@@ -45,6 +64,19 @@ fn main() {
         )
         is_possible = required == :empty or (required == :one_repeated and features != :zero)
         if accepted != is_possible { panic("the request got the wrong verdict") }
+
+        for seen in Positions.all {
+          visited = tasks.isolated(
+            limits: tasks.Limits { cpu: :total(10s) },
+            () => is_visit_accepted(
+              pool,
+              positions(required, 0),
+              positions(banned, half),
+              positions(seen, half / 2),
+            ),
+          )
+          if visited != is_possible { panic("the visit got the wrong verdict") }
+        }
       }
     }
   }
