@@ -9,23 +9,54 @@ type Offer {
   spanning: List<Int>,    // A few items that add the same directions as the candidates.
   unpushed: Plan,
 }
+  claim all_exist(@pool.items, @candidates) and all_exist(@pool.items, @spanning)
+  claim @unpushed.rows.fit(@pool, @candidates.size)
 
 // What the arithmetic has a row for. The pool's summary is far quicker, but can't always be
 // trusted.
 type Rows = summarized(Remainder) | grouped(Groups)
 
+spec fn Rows.count(self) -> Int {
+  match self {
+    :summarized(remainder) => remainder.summary.mode_count()
+    :grouped(groups) => groups.first_rows.size
+  }
+}
+
+// Whether the rows could stand for this many of the pool's candidates.
+spec fn Rows.fit(self, pool: Pool, candidate_count: Int) -> Bool {
+  match self {
+    :summarized(remainder) => remainder.summary.mode_count() == pool.modes.size
+      and remainder.summary.width == feature_count(pool.items)
+      and remainder.row_count == pool.candidates.size
+      and remainder.open_rows.size == candidate_count
+    :grouped(groups) => groups.row_count() == candidate_count
+  }
+}
+
 // The first half of the work of finding a kernel's modes.
 type Plan { rows: Rows, factors: Factors }
+  claim @factors.row_count == @rows.count()
 
 type Kernel { rows: Rows, modes: List<Mode> }
+  claim every mode in @modes { mode.shape.size == @rows.count() }
 
 fn Plan.finished(take self) -> Kernel {
+  claim identical(result.rows, old @rows) and result.modes.size == (old @factors).mode_count()
+
   Kernel { rows: take @rows, modes: (take @factors).modes() }
 }
 
 // Offers each of the pool's candidates that isn't shut out.
 fn Offer.new(pool: Pool, required: [Int], is_shut_out: [Bool]) -> Offer fails PoolError {
   from pool
+  proved require is_shut_out.size == pool.items.size, all_exist(pool.items, required)
+  claim succeeds or (fails :required_too_alike(at) and required.has(at))
+  claim if succeeds { identical(result.pool, pool) }
+  claim if succeeds { required.size + result.room() <= feature_count(pool.items) }
+  claim if succeeds {
+    every at in result.candidates { pool.candidates.has(at) and not is_shut_out[at] }
+  }
 
   var candidates = List<Int>(), open_rows = List<Int>(), shut_rows = List<Int>()
   for row, at in pool.candidates {
@@ -55,6 +86,12 @@ fn Offer.new(pool: Pool, required: [Int], is_shut_out: [Bool]) -> Offer fails Po
 
 // `real` is the span of the fixed items and the pool's spanning ones.
 fn quick_plan(items: [Item], remainder: Remainder, fixed: [Int], real: Span) -> Plan? {
+  proved require every item in items { item.features.size == remainder.summary.width }
+  proved require all_exist(items, fixed), every row in real.fixed_pivots { 0 <= row < fixed.size }
+  claim if result is some(plan) {
+    identical(plan.rows, :summarized(remainder)) and plan.factors.mode_count() == real.added()
+  }
+
   pivots = real.fixed_pivots.map(row => fixed[row])
   factors = try remainder.factors(features_of(items, pivots), real)
   Plan { rows: :summarized(remainder), factors }
@@ -63,11 +100,22 @@ fn quick_plan(items: [Item], remainder: Remainder, fixed: [Int], real: Span) -> 
 // The most items that a draw can take from the offer.
 fn Offer.room(self) -> Int { @unpushed.factors.mode_count() }
 
+spec fn Offer.fits(self, kernel: Kernel) -> Bool {
+  kernel.rows.fit(@pool, @candidates.size) and kernel.modes.size <= @room()
+}
+
 // The most that it can take when these items are fixed. This is quick, but it can be wrong if items
 // are about as close as the tolerance.
-fn Offer.likely_room(self, fixed: [Int]) -> Int { span_of(@pool.items, fixed, @spanning).added() }
+fn Offer.likely_room(self, fixed: [Int]) -> Int {
+  proved require all_exist(@pool.items, fixed)
+
+  span_of(@pool.items, fixed, @spanning).added()
+}
 
 fn Offer.plan(self, fixed: [Int]) -> Plan {
+  proved require all_exist(@pool.items, fixed)
+  claim result.rows.fit(@pool, @candidates.size)
+
   if @unpushed.rows is :summarized(remainder) {
     real = span_of(@pool.items, fixed, @spanning)
     if quick_plan(@pool.items, remainder, fixed, real) is some(plan) { return plan }
@@ -80,6 +128,9 @@ fn Offer.plan(self, fixed: [Int]) -> Plan {
 }
 
 fn Offer.kernel(self, required: [Int], pushing: [Int]) -> Kernel {
+  proved require all_exist(@pool.items, required), all_exist(@pool.items, pushing)
+  claim @fits(result) and if pushing.is_empty() { result.modes.size == @room() }
+
   if pushing.is_empty() { return (copy @unpushed).finished() }
   var kernel = @plan(required + pushing).finished()
 
@@ -92,6 +143,8 @@ fn Offer.kernel(self, required: [Int], pushing: [Int]) -> Kernel {
 // Returns the kernel with the most of the latest entries pushing that has at least `count` modes.
 fn Offer.kernel_for(self, count: Int, required: [Int], entries: [Int]) -> Kernel {
   require 0 <= count <= @room()
+  proved require all_exist(@pool.items, required), all_exist(@pool.items, entries)
+  claim @fits(result) and result.modes.size >= count
 
   starts = List.filled_by(entries.size, at => at)
 
@@ -107,6 +160,10 @@ fn Offer.kernel_for(self, count: Int, required: [Int], entries: [Int]) -> Kernel
 
 // Returns some of a kernel's modes, with an entry for each candidate.
 fn Offer.spread(self, rows: Rows, modes: [Mode]) -> List<Mode> {
+  proved require rows.fit(@pool, @candidates.size)
+  proved require every mode in modes { mode.shape.size == rows.count() }
+  claim result.size == modes.size and every mode in result { mode.shape.size == @candidates.size }
+
   match rows {
     :summarized(remainder) => remainder.spread(@pool.modes, modes)
     :grouped(groups) => spread(groups, modes)

@@ -90,6 +90,10 @@ pub type Pool {
     @candidates.has(at) == (item.quality > 0.0 and not @banned.has(at) and not @required.has(at))
   }
   claim every mode in @modes { mode.shape.size == @candidates.size }
+  claim is_well_formed(@items, [], @banned) and all_exist(@items, @spanning)
+  claim if @summary is some(made) {
+    made.mode_count() == @modes.size and made.width == feature_count(@items)
+  }
 
 // Draws from the pool are as if we drew from all the items, again and again, until the subset had
 // every required item and no banned one. A required item's quality makes no difference, even if 0.
@@ -192,6 +196,8 @@ fn checked_required(items: [Item], required: [Int], is_banned: [Bool]) -> List<I
 // Returns the candidates' groups of twins, and the first item of each.
 fn grouped(items: [Item], twin_labels: [Int], candidates: [Int]) -> (Groups, List<Int>) {
   proved require twin_labels.size == items.size, all_exist(items, candidates)
+  claim result.0.row_count() == candidates.size
+  claim result.1.size == result.0.first_rows.size and all_exist(items, result.1)
 
   groups =
     Groups.new(candidates.map(at => twin_labels[at]), candidates.map(at => items[at].quality))
@@ -202,6 +208,7 @@ fn grouped(items: [Item], twin_labels: [Int], candidates: [Int]) -> (Groups, Lis
 // Turns modes that have an entry for each group into ones that have an entry for each candidate.
 fn spread(groups: Groups, modes: [Mode]) -> List<Mode> {
   proved require every mode in modes { mode.shape.size == groups.first_rows.size }
+  claim result.size == modes.size and every mode in result { mode.shape.size == groups.row_count() }
 
   modes.map(mode => Mode { log_strength: mode.log_strength, shape: groups.spread(mode.shape) })
 }
@@ -209,6 +216,9 @@ fn spread(groups: Groups, modes: [Mode]) -> List<Mode> {
 fn span_of(items: [Item], fixed: [Int], others: [Int]) -> Span {
   proved require every item in items { item.features.size == feature_count(items) }
   proved require all_exist(items, fixed), all_exist(items, others)
+  claim result.frame.rows.size == others.size and result.frame.width <= feature_count(items)
+  claim every row in result.fixed_pivots { 0 <= row < fixed.size }
+  claim every row in result.spanning { 0 <= row < others.size }
 
   Span.new(features_of(items, fixed), features_of(items, others), feature_count(items))
 }
@@ -302,6 +312,10 @@ fn item_chances(
   require 0 <= (count else 0) <= modes.size
   proved require every at in required + candidates { 0 <= at < item_count }
   proved require every mode in modes { mode.shape.size == candidates.size }
+  claim result.size == item_count
+  claim every chance in result { 0.0 <= chance <= 1.0 or chance.is_nan() }
+  claim every at in required { result[at] == 1.0 }
+  claim every at in 0..item_count { required.has(at) or candidates.has(at) or result[at] == 0.0 }
 
   mode_chances = mixture.chances(modes, count)
   var chances = List.filled(item_count, 0.0)
@@ -450,7 +464,7 @@ fn can_join(items: [Item], subset: [Int], at: Int) -> Bool {
 
 // The claims above are written in terms of these definitions.
 
-spec fn all_exist(items: [Item], positions: [Int]) -> Bool {
+pub spec fn all_exist(items: [Item], positions: [Int]) -> Bool {
   every at in positions { 0 <= at < items.size }
 }
 

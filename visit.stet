@@ -22,6 +22,11 @@ pub type Visit {
   offer: Offer,
   all_pushing: Frozen<Kernel>,
 }
+  claim is_allowed(@items(), @banned, @required) and all_exist(@items(), @seen)
+  claim every at in @offer.candidates {
+    @items()[at].quality > 0.0 and not @banned.has(at) and not @seen.has(at)
+  }
+  claim @offer.fits(@all_pushing.value)
 
 // The required and banned items join the pool's. A seen item is shut out unless it's required, and
 // so is each item whose features are a multiple of its own.
@@ -36,6 +41,38 @@ pub fn Visit.new(
   recent: Int = 0,
 ) -> Visit fails PoolError | RecentError {
   from pool
+  spec all_required = pool.required + required
+  spec is_valid = is_well_formed(pool.items, all_required, pool.banned + banned)
+    and all_exist(pool.items, seen)
+    and recent >= 0
+  claim terminates
+  claim never panics except [rotations_did_not_converge]
+  claim if succeeds {
+    identical(result.items(), pool.items)
+      and result.banned == pool.banned + banned
+      and result.seen == seen
+  }
+
+  claim if succeeds {
+    every at: Int { result.required.has(at) == all_required.has(at) }
+  }
+
+  claim if succeeds {
+    every item in pool.items { result.largest_size() <= item.features.size }
+  }
+
+  // A bad request is refused, and a refusal says something that's true of what it names.
+  claim if succeeds { is_valid }
+  claim if fails RecentError.negative_recent(named) { named == recent and recent < 0 }
+  claim if fails PoolError(problem) {
+    problem.is_true_of(pool.items, all_required, pool.banned + banned)
+      or (problem is :no_such_item(at) and seen.has(at) and not (0 <= at < pool.items.size))
+  }
+
+  // A good one is accepted, unless a required item is too like the others.
+  claim if is_valid {
+    succeeds or (fails PoolError.required_too_alike(at) and all_required.has(at))
+  }
 
   all_banned = pool.banned + banned
   is_banned = banned_flags(all_banned, pool.items.size)
@@ -47,15 +84,23 @@ pub fn Visit.new(
   if recent < 0 { fail RecentError.negative_recent(recent) }
 
   // A required item's twins can't be drawn either.
-  var is_label_used = List.filled(pool.items.size, false)
-  for at in seen + kept { is_label_used[pool.twin_labels[at]] = true }
-  is_shut_out =
-    List.filled_by(pool.items.size, at => is_banned[at] or is_label_used[pool.twin_labels[at]])
-
-  offer = Offer.new(pool, kept, is_shut_out)
+  offer = Offer.new(pool, kept, pool.shut_out_flags(is_banned, seen + kept))
   pushing = seen.last_items(recent)
   all_pushing = Frozen.of(offer.kernel(kept, pushing))
   Visit { required: kept, banned: all_banned, seen, recent: pushing.size, offer, all_pushing }
+}
+
+// Returns whether each item is banned, or is one of these or a twin of one.
+fn Pool.shut_out_flags(self, is_banned: [Bool], positions: [Int]) -> List<Bool> {
+  proved require is_banned.size == @items.size, all_exist(@items, positions)
+  claim result.size == @items.size
+  claim every at in 0..@items.size {
+    if is_banned[at] or positions.has(at) { result[at] }
+  }
+
+  var is_label_used = List.filled(@items.size, false)
+  for at in positions { is_label_used[@twin_labels[at]] = true }
+  List.filled_by(@items.size, at => is_banned[at] or is_label_used[@twin_labels[at]])
 }
 
 // The most items that one draw can have, counting the required ones. Pushing doesn't lower it.
@@ -63,6 +108,32 @@ pub fn Visit.largest_size(self) -> Int { @required.size + @offer.room() }
 
 // Returns each item's chance of being in a draw of this size, or of free size if there's none.
 pub fn Visit.chances(self, size: Int? = none) -> List<F64> fails SizeError {
+  claim terminates
+  claim never panics except [rotations_did_not_converge]
+  claim succeeds == @supports(size)
+  claim if size is some(fixed) and fixed > @largest_size() {
+    fails SizeError.too_large(largest) and largest == @largest_size()
+  }
+
+  claim if size is some(fixed) and fixed < @required.size {
+    fails SizeError.too_small(smallest) and smallest == @required.size
+  }
+
+  claim if succeeds { result.size == @items().size }
+  claim if succeeds {
+    every chance in result { 0.0 <= chance <= 1.0 or chance.is_nan() }
+  }
+
+  claim if succeeds {
+    every at in @required { result[at] == 1.0 }
+  }
+
+  claim if succeeds {
+    every at in @banned + @seen {
+      if 0 <= at < result.size and not @required.has(at) { result[at] == 0.0 }
+    }
+  }
+
   count = pick_count(size, @required.size, @largest_size())
   kernel = @kernel_for(count)
   modes = @offer.spread(kernel.rows, kernel.modes)
@@ -72,6 +143,7 @@ pub fn Visit.chances(self, size: Int? = none) -> List<F64> fails SizeError {
 // Returns the kernel for a draw that adds this many items to the required ones.
 fn Visit.kernel_for(self, count: Int?) -> Frozen<Kernel> {
   require 0 <= (count else 0) <= @offer.room()
+  claim @offer.fits(result.value) and result.modes.size >= (count else 0)
 
   if count is some(fixed) and fixed > @all_pushing.modes.size {
     Frozen.of(@offer.kernel_for(fixed, @required, @seen.last_items(@recent)))
@@ -83,6 +155,19 @@ fn Visit.kernel_for(self, count: Int?) -> Frozen<Kernel> {
 // Draws a subset of this size, or of free size if there's none, and returns its items' positions in
 // rising order.
 pub fn Visit.draw(self, edit rng: random.Rng, size: Int? = none) -> List<Int> fails SizeError {
+  claim terminates
+  claim never panics except [no_row_is_left, rotations_did_not_converge]
+  claim if succeeds { @is_subset_for(size, result) }
+  claim if size is some(fixed) and fixed > @largest_size() {
+    fails SizeError.too_large(largest) and largest == @largest_size()
+  }
+
+  claim if size is some(fixed) and fixed < @required.size {
+    fails SizeError.too_small(smallest) and smallest == @required.size
+  }
+
+  claim succeeds == @supports(size)
+
   count = pick_count(size, @required.size, @largest_size())
   @subset_for(count, List.filled_by(@numbers_needed(), _ => rng.float()))
 }
@@ -94,6 +179,31 @@ pub fn Visit.numbers_needed(self) -> Int { 2 * @offer.room() }
 // from 0 up to 1. The same numbers give the same subset.
 pub fn Visit.draw_with(self, numbers: [F64], size: Int? = none) -> List<Int>
     fails SizeError | NumbersError {
+  claim terminates
+  claim never panics except [no_row_is_left, rotations_did_not_converge]
+  claim if succeeds { @is_subset_for(size, result) }
+  claim if size is some(fixed) and fixed > @largest_size() {
+    fails SizeError.too_large(largest) and largest == @largest_size()
+  }
+
+  claim if size is some(fixed) and fixed < @required.size {
+    fails SizeError.too_small(smallest) and smallest == @required.size
+  }
+
+  claim succeeds
+    == (@supports(size)
+      and numbers.size >= @numbers_needed()
+      and numbers.all(number => 0.0 <= number < 1.0))
+
+  claim if fails SizeError(_) { not @supports(size) }
+  claim if fails NumbersError.too_few_numbers(needed) {
+    numbers.size < needed and needed == @numbers_needed()
+  }
+
+  claim if fails NumbersError.bad_number(at) {
+    numbers.get(at) is some(number) and not (0.0 <= number < 1.0)
+  }
+
   count = pick_count(size, @required.size, @largest_size())
   check_numbers(numbers, @numbers_needed())
   @subset_for(count, numbers)
@@ -103,6 +213,8 @@ pub fn Visit.draw_with(self, numbers: [F64], size: Int? = none) -> List<Int>
 fn Visit.subset_for(self, count: Int?, numbers: [F64]) -> List<Int> {
   require numbers.size >= @numbers_needed()
   require 0 <= (count else 0) <= @offer.room()
+  claim @is_subset_for(none, result)
+  claim if count is some(fixed) { result.size == @required.size + fixed }
 
   kernel = @kernel_for(count)
   chosen = mixture.choose(kernel.modes, count, numbers).map(index => kernel.modes[index])
@@ -111,4 +223,23 @@ fn Visit.subset_for(self, count: Int?, numbers: [F64]) -> List<Int> {
     Projection.new(modes, List.filled_by(modes.size, index => index), @offer.candidates.size)
   picks = numbers[@offer.room()..][..chosen.size]
   picked(@offer.pool.items, @required, @seen, @offer.candidates, projection, picks)
+}
+
+// The claims above are written in terms of these definitions.
+
+pub spec fn Visit.items(self) -> [Item] { @offer.pool.items }
+
+pub spec fn Visit.supports(self, size: Int?) -> Bool {
+  if size is some(fixed) { @required.size <= fixed <= @largest_size() } else { true }
+}
+
+// The subset keeps every rule for a pool's draw of this size, and what it adds is new.
+pub spec fn Visit.is_subset_for(self, size: Int?, subset: [Int]) -> Bool {
+  is_allowed(@items(), @banned, subset)
+    and (every at in @required { subset.has(at) })
+    and (every at in subset {
+      @required.has(at) or (@items()[at].quality > 0.0 and is_new(@items(), @seen, at))
+    })
+    and subset.is_sorted()
+    and if size is some(fixed) { subset.size == fixed } else { subset.size <= @largest_size() }
 }

@@ -63,6 +63,10 @@ pub fn combine(vectors: [List<F64>], factors: [F64], size: Size) -> List<F64> {
 // Does what `combine` does for each list of factors. It works on a short stretch of the vectors at
 // a time, so they're read from memory just once.
 pub fn combine_all(vectors: [[F64]], factor_lists: [List<F64>], size: Size) -> List<List<F64>> {
+  proved require every factors in factor_lists { factors.size == vectors.size }
+  proved require every vector in vectors { vector.size == size }
+  claim result.size == factor_lists.size and every total in result { total.size == size }
+
   var totals = List.filled(factor_lists.size, List.filled(size, 0.0))
   for start in 0..size by 512 {
     end = min(start + 512, size)

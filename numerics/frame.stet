@@ -112,6 +112,7 @@ fn magnification(row: [F64], pivot_rows: [List<F64>]) -> F64 {
 pub fn Frame.span_first(edit self, count: Size) -> List<Int> {
   require count <= @rows.size
   claim @rank == old @rank + result.size and @rows.size == old @rows.size
+  claim every row in result { 0 <= row < count }
 
   var pivots = List<Int>()
   for _ in @rank..@width {

@@ -14,6 +14,8 @@ pub data Span {
 pub fn Span.new(fixed: [[F64]], others: [[F64]], width: Size) -> Span {
   proved require every row in fixed + others { row.size == width }
   claim result.frame.rows.size == others.size and result.frame.width <= width
+  claim every row in result.fixed_pivots { 0 <= row < fixed.size }
+  claim every row in result.spanning { 0 <= row < others.size }
 
   var whole = Frame.new((fixed + others).map(row => algebra.unit(row)), width)
   pivots = whole.span_first(whole.rows.size)

@@ -30,12 +30,19 @@ const block_size = 32
 
 pub type Summary {
   rows: List<List<F64>>,  // This is M, divided by the total quality.
-  width: Size,
+  pub readonly width: Size,
   total: Quality,
 }
+  claim every row in @rows { row.size == @width }
+
+pub spec fn Summary.mode_count(self) -> Int { @rows.size }
 
 // The modes must be those of these rows and qualities. Returns none if one is too weak to trust.
 pub fn Summary.new(rows: [[F64]], width: Size, qualities: [Quality], modes: [Mode]) -> Summary? {
+  proved require qualities.size == rows.size, every row in rows { row.size == width }
+  proved require every mode in modes { mode.shape.size == rows.size }
+  claim if result is some(made) { made.mode_count() == modes.size and made.width == width }
+
   best = try qualities.map(quality => quality.best).max()
   boost = length(qualities.map(quality => quality.over(Quality { best, boost: 1.0 })))
   total = Quality { best, boost }
@@ -61,11 +68,13 @@ pub fn Summary.new(rows: [[F64]], width: Size, qualities: [Quality], modes: [Mod
 
 // The summary of the rows that are left when some are taken out.
 pub type Remainder {
-  summary: Summary,
+  pub readonly summary: Summary,
   mixes: List<List<F64>>,  // Each column of the new U, as a mix of the old ones.
-  open_rows: List<Int>,
-  row_count: Size,
+  pub readonly open_rows: List<Int>,
+  pub readonly row_count: Size,
 }
+  claim @mixes.size == @summary.rows.size and every mix in @mixes { mix.size == @mixes.size }
+  claim every row in @open_rows { 0 <= row < @row_count }
 
 // The modes must be the summary's own, and the two lists must share out their shapes' entries.
 // Returns none if the rows that are shut were nearly all that the pool had in some direction.
@@ -75,12 +84,25 @@ pub fn Summary.without(
   shut_rows: [Int],
   take open_rows: List<Int>,
 ) -> Remainder? {
+  spec row_count = shut_rows.size + old open_rows.size
+  proved require modes.size == @mode_count()
+  proved require every mode in modes { mode.shape.size == shut_rows.size + open_rows.size }
+  proved require every row in shut_rows + open_rows { 0 <= row < shut_rows.size + open_rows.size }
+  claim if result is some(left) {
+    left.summary.mode_count() == modes.size
+      and left.summary.width == @width
+      and left.row_count == row_count
+      and left.open_rows == old open_rows
+  }
+
   // The shapes' dot products are now those of the identity, less those of the lost entries. This is
   // Cholesky's decomposition of them, and its inverse.
   lost = modes.map(mode => shut_rows.map(row => mode.shape[row]))
   var rows = List.filled(modes.size, List.filled(@width, 0.0))
   var lower = List<List<F64>>(), mixes = List<List<F64>>(), growth = 0.0
   for index in 0..modes.size {
+    invariant every earlier, others in lower { others.size == earlier + 1 }
+
     var parts = List<F64>()
     for earlier, others in lower {
       overlap = -math.dot(lost[index], lost[earlier]) - math.dot(parts, others[..earlier])
@@ -114,6 +136,11 @@ pub fn Summary.without(
 // fixed rows, and for real rows that span the remaining ones. Returns none if they can't be
 // trusted.
 pub fn Remainder.factors(self, fixed: [[F64]], real: Span) -> Factors? {
+  proved require every row in fixed { row.size == @summary.width }
+  claim if result is some(factors) {
+    factors.row_count == @summary.mode_count() and factors.mode_count() == real.added()
+  }
+
   Summary { rows, width, total } = @summary
   qualities = rows.map(row => Quality { ..total, boost: total.boost * length(row) })
   span = Span.new(fixed, rows.map(row => row[..]), width)
@@ -130,6 +157,11 @@ pub fn Remainder.factors(self, fixed: [[F64]], real: Span) -> Factors? {
 // Turns modes of those factors into ones that have an entry for each open row. `originals` must be
 // the summary's own modes.
 pub fn Remainder.spread(self, originals: [Mode], modes: [Mode]) -> List<Mode> {
+  proved require originals.size == @summary.mode_count()
+  proved require every mode in originals { mode.shape.size == @row_count }
+  proved require every mode in modes { mode.shape.size == originals.size }
+  claim result.size == modes.size and every mode in result { mode.shape.size == @open_rows.size }
+
   factors = modes.map(mode => combine(@mixes, mode.shape, originals.size))
   shapes = combine_all(originals.map(mode => mode.shape[..]), factors, @row_count)
   List.filled_by(modes.size, index => Mode {
