@@ -26,9 +26,7 @@ spec fn Rows.count(self) -> Int {
 // Whether the rows could stand for this many of the pool's candidates.
 spec fn Rows.fit(self, pool: Pool, candidate_count: Int) -> Bool {
   match self {
-    :summarized(remainder) => remainder.summary.mode_count() == pool.modes.size
-      and remainder.summary.width == feature_count(pool.items)
-      and remainder.row_count == pool.candidates.size
+    :summarized(remainder) => remainder.summary.width == feature_count(pool.items)
       and remainder.open_rows.size == candidate_count
     :grouped(groups) => groups.row_count() == candidate_count
   }
@@ -71,7 +69,7 @@ fn Offer.new(pool: Pool, required: [Int], is_shut_out: [Bool]) -> Offer fails Po
   // If the required items may be too alike, a new pool's arithmetic decides, and names the item.
   real = span_of(pool.items, required, pool.spanning)
   if real.fixed_pivots.size == required.size
-      and pool.summary?.without(pool.modes, shut_rows, open_rows) is some(remainder)
+      and pool.summary?.without(shut_rows, open_rows) is some(remainder)
       and quick_plan(pool.items, remainder, required, real) is some(unpushed) {
     return Offer { pool, candidates, spanning: pool.spanning, unpushed }
   }
@@ -165,7 +163,7 @@ fn Offer.spread(self, rows: Rows, modes: [Mode]) -> List<Mode> {
   claim result.size == modes.size and every mode in result { mode.shape.size == @candidates.size }
 
   match rows {
-    :summarized(remainder) => remainder.spread(@pool.modes, modes)
+    :summarized(remainder) => remainder.spread(modes)
     :grouped(groups) => spread(groups, modes)
   }
 }

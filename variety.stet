@@ -77,7 +77,7 @@ pub type Pool {
   pub readonly banned: List<Int>,
   twin_labels: List<Int>,  // Items have the same label if their features are multiples.
   candidates: List<Int>,   // The items that a draw may add. A mode has an entry for each.
-  modes: List<Mode>,
+  modes: Frozen<List<Mode>>,
   spanning: List<Int>,  // A few candidates that add every direction that they all do.
   summary: Summary?,    // Visits are quick if there is one.
 }
@@ -89,10 +89,10 @@ pub type Pool {
   claim every at, item in @items {
     @candidates.has(at) == (item.quality > 0.0 and not @banned.has(at) and not @required.has(at))
   }
-  claim every mode in @modes { mode.shape.size == @candidates.size }
+  claim every mode in @modes.value { mode.shape.size == @candidates.size }
   claim is_well_formed(@items, [], @banned) and all_exist(@items, @spanning)
   claim if @summary is some(made) {
-    made.mode_count() == @modes.size and made.width == feature_count(@items)
+    made.row_count() == @candidates.size and made.width == feature_count(@items)
   }
 
 // Draws from the pool are as if we drew from all the items, again and again, until the subset had
@@ -138,13 +138,13 @@ pub fn Pool.new(take items: List<Item>, required: [Int] = [], banned: [Int] = []
   check_spanned(span, kept)
   spanning = span.spanning.map(row => leaders[row])
   group_modes = Factors.new(take span.frame, groups.qualities).modes()
+  modes = Frozen.of(spread(groups, group_modes))
   summary = if span.is_clear {
-    Summary.new(features_of(items, leaders), feature_count(items), groups.qualities, group_modes)
+    Summary.new(features_of(items, leaders), feature_count(items), groups, group_modes, modes)
   } else {
     none
   }
 
-  modes = spread(groups, group_modes)
   Pool { items, required: kept, banned, twin_labels, candidates, modes, spanning, summary }
 }
 
@@ -256,7 +256,7 @@ fn check_items(items: [Item]) fails PoolError {
 
 // The most items that one draw can have, counting the required ones. It's the number of directions
 // that are spanned by the features of the items that can appear.
-pub fn Pool.largest_size(self) -> Int { @required.size + @modes.size }
+pub fn Pool.largest_size(self) -> Int { @required.size + @modes.value.size }
 
 // Returns how many items a draw of this size adds to the required ones, or none if its size is
 // free.
@@ -299,7 +299,7 @@ pub fn Pool.chances(self, size: Int? = none) -> List<F64> fails SizeError {
   }
 
   count = pick_count(size, @required.size, @largest_size())
-  item_chances(@items.size, @required, @candidates, @modes, count)
+  item_chances(@items.size, @required, @candidates, @modes.value, count)
 }
 
 fn item_chances(
@@ -352,7 +352,7 @@ pub fn Pool.draw(self, edit rng: random.Rng, size: Int? = none) -> List<Int> fai
 }
 
 // How many random numbers `draw_with` needs.
-pub fn Pool.numbers_needed(self) -> Int { 2 * @modes.size }
+pub fn Pool.numbers_needed(self) -> Int { 2 * @modes.value.size }
 
 // Like `draw`, but with random numbers of your own, which should be independent and spread evenly
 // from 0 up to 1. The same numbers give the same subset.
@@ -396,16 +396,17 @@ fn check_numbers(numbers: [F64], needed: Int) fails NumbersError {
 // There's a number for each mode, and then one for each pick.
 fn Pool.subset_for(self, count: Int?, numbers: [F64]) -> List<Int> {
   require numbers.size >= @numbers_needed()
-  require 0 <= (count else 0) <= @modes.size
+  require 0 <= (count else 0) <= @modes.value.size
   claim is_allowed(@items, @banned, result) and result.is_sorted()
   claim every at in @required { result.has(at) }
   claim every at in result { @required.has(at) or @items[at].quality > 0.0 }
   claim if count is some(fixed) { result.size == @required.size + fixed }
   claim result.size <= @largest_size()
 
-  chosen = mixture.choose(@modes, count, numbers)
-  projection = Projection.new(@modes, chosen, @candidates.size)
-  picked(@items, @required, [], @candidates, projection, numbers[@modes.size..][..chosen.size])
+  chosen = mixture.choose(@modes.value, count, numbers)
+  projection = Projection.new(@modes.value, chosen, @candidates.size)
+  picks = numbers[@modes.value.size..][..chosen.size]
+  picked(@items, @required, [], @candidates, projection, picks)
 }
 
 // Returns the required items, and a candidate for each number. The projection has a row for each

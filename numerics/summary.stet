@@ -12,7 +12,7 @@ import math
 import ./algebra { combine, combine_all, divide, length }
 import ./span { Span }
 import ./spectrum { Factors, Mode }
-import ./twins { Quality }
+import ./twins { Groups, Quality }
 
 // The weakest that a mode can be, as a fraction of the items' total quality. Errors are about 1e-16
 // divided by that fraction.
@@ -28,21 +28,40 @@ const most_growth = 1e3
 // So many rows fit in the processor's nearest cache.
 const block_size = 32
 
+// This is U. Its modes have an entry for each group.
+type Shapes { groups: Groups, modes: Frozen<List<Mode>> }
+  claim every mode in @modes.value { mode.shape.size == @groups.first_rows.size }
+
 pub type Summary {
+  shapes: Frozen<Shapes>,
   rows: List<List<F64>>,  // This is M, divided by the total quality.
   pub readonly width: Size,
   total: Quality,
 }
-  claim every row in @rows { row.size == @width }
+  claim @rows.size == @shapes.modes.value.size and every row in @rows { row.size == @width }
 
 pub spec fn Summary.mode_count(self) -> Int { @rows.size }
 
-// The modes must be those of these rows and qualities. Returns none if one is too weak to trust.
-pub fn Summary.new(rows: [[F64]], width: Size, qualities: [Quality], modes: [Mode]) -> Summary? {
-  proved require qualities.size == rows.size, every row in rows { row.size == width }
-  proved require every mode in modes { mode.shape.size == rows.size }
-  claim if result is some(made) { made.mode_count() == modes.size and made.width == width }
+pub spec fn Summary.row_count(self) -> Int { @shapes.groups.row_count() }
 
+// There's a row for each group, and the modes are theirs. `spread` has the same modes, with an
+// entry for each member. Returns none if one is too weak to trust.
+pub fn Summary.new(
+  rows: [[F64]],
+  width: Size,
+  groups: Groups,
+  modes: [Mode],
+  spread: Frozen<List<Mode>>,
+) -> Summary? {
+  proved require groups.qualities.size == rows.size, every row in rows { row.size == width }
+  proved require every mode in modes { mode.shape.size == rows.size }
+  proved require spread.value.size == modes.size,
+    every mode in spread.value { mode.shape.size == groups.row_count() }
+  claim if result is some(made) {
+    made.row_count() == groups.row_count() and made.width == width
+  }
+
+  qualities = groups.qualities
   best = try qualities.map(quality => quality.best).max()
   boost = length(qualities.map(quality => quality.over(Quality { best, boost: 1.0 })))
   total = Quality { best, boost }
@@ -50,20 +69,36 @@ pub fn Summary.new(rows: [[F64]], width: Size, qualities: [Quality], modes: [Mod
     return none
   }
 
+  // The groups' modes are quicker to work with, but only worth their memory if twins are common.
+  shapes = if rows.size <= groups.row_count() / 2 {
+    Shapes { groups, modes: Frozen.of(modes.list()) }
+  } else {
+    Shapes { groups: Groups.singles(groups.row_count()), modes: spread }
+  }
+
+  sums = mode_sums(rows, width, qualities.map(quality => quality.over(total)), modes)
+  Summary { shapes: Frozen.of(shapes), rows: sums, width, total }
+}
+
+// For each mode, adds up the rows, scaled to these lengths, times its entries.
+fn mode_sums(rows: [[F64]], width: Size, lengths: [F64], modes: [Mode]) -> List<List<F64>> {
+  proved require lengths.size == rows.size, every row in rows { row.size == width }
+  proved require every mode in modes { mode.shape.size == rows.size }
+  claim result.size == modes.size and every sum in result { sum.size == width }
+
   var sums = List.filled(modes.size, List.filled(width, 0.0))
   for start in 0..rows.size by block_size {
     end = min(start + block_size, rows.size)
-    vectors = List.filled_by(end - start, at => {
-      weight = qualities[start + at].over(total)
-      algebra.unit(rows[start + at]).map(entry => weight * entry)
-    })
-
+    vectors = List.filled_by(
+      end - start,
+      at => algebra.unit(rows[start + at]).map(entry => lengths[start + at] * entry),
+    )
     for index, mode in modes {
       algebra.add_scaled(edit sums[index], 1.0, combine(vectors, mode.shape[start..end], width))
     }
   }
 
-  Summary { rows: sums, width, total }
+  sums
 }
 
 // The summary of the rows that are left when some are taken out.
@@ -71,33 +106,24 @@ pub type Remainder {
   pub readonly summary: Summary,
   mixes: List<List<F64>>,  // Each column of the new U, as a mix of the old ones.
   pub readonly open_rows: List<Int>,
-  pub readonly row_count: Size,
 }
   claim @mixes.size == @summary.rows.size and every mix in @mixes { mix.size == @mixes.size }
-  claim every row in @open_rows { 0 <= row < @row_count }
+  claim every row in @open_rows { 0 <= row < @summary.row_count() }
 
-// The modes must be the summary's own, and the two lists must share out their shapes' entries.
-// Returns none if the rows that are shut were nearly all that the pool had in some direction.
-pub fn Summary.without(
-  self,
-  modes: [Mode],
-  shut_rows: [Int],
-  take open_rows: List<Int>,
-) -> Remainder? {
-  spec row_count = shut_rows.size + old open_rows.size
-  proved require modes.size == @mode_count()
-  proved require every mode in modes { mode.shape.size == shut_rows.size + open_rows.size }
-  proved require every row in shut_rows + open_rows { 0 <= row < shut_rows.size + open_rows.size }
+// Each row must be in just one of the lists. Returns none if the rows that are shut were nearly all
+// that the pool had in some direction.
+pub fn Summary.without(self, shut_rows: [Int], take open_rows: List<Int>) -> Remainder? {
+  proved require every row in shut_rows + open_rows { 0 <= row < @row_count() }
   claim if result is some(left) {
-    left.summary.mode_count() == modes.size
-      and left.summary.width == @width
-      and left.row_count == row_count
-      and left.open_rows == old open_rows
+    left.summary.width == @width and left.open_rows == old open_rows
   }
+
+  modes = @shapes.modes.value
+  lost_parts = @shapes.groups.parts_of(shut_rows)
+  lost = modes.map(mode => lost_parts.map(((group, part)) => part * mode.shape[group]))
 
   // The shapes' dot products are now those of the identity, less those of the lost entries. This is
   // Cholesky's decomposition of them, and its inverse.
-  lost = modes.map(mode => shut_rows.map(row => mode.shape[row]))
   var rows = List.filled(modes.size, List.filled(@width, 0.0))
   var lower = List<List<F64>>(), mixes = List<List<F64>>(), growth = 0.0
   for index in 0..modes.size {
@@ -124,24 +150,18 @@ pub fn Summary.without(
     mixes.push(mix)
   }
 
-  Remainder {
-    summary: Summary { ..self, rows },
-    mixes,
-    row_count: shut_rows.size + open_rows.size,
-    open_rows,
-  }
+  Remainder { summary: Summary { ..self, rows }, mixes, open_rows }
 }
 
-// Returns the factors of the remaining rows, given the fixed ones. `real` must be for the same
-// fixed rows, and for real rows that span the remaining ones. Returns none if they can't be
-// trusted.
+// Returns the factors of the remaining rows, or none if they can't be trusted. `real` is the span
+// of the fixed rows and of real ones that span the remainder, and `fixed` has just its pivots.
 pub fn Remainder.factors(self, fixed: [[F64]], real: Span) -> Factors? {
   proved require every row in fixed { row.size == @summary.width }
   claim if result is some(factors) {
     factors.row_count == @summary.mode_count() and factors.mode_count() == real.added()
   }
 
-  Summary { rows, width, total } = @summary
+  Summary { rows, width, total, .. } = @summary
   qualities = rows.map(row => Quality { ..total, boost: total.boost * length(row) })
   span = Span.new(fixed, rows.map(row => row[..]), width)
   factors = Factors.new(take span.frame, qualities)
@@ -154,18 +174,17 @@ pub fn Remainder.factors(self, fixed: [[F64]], real: Span) -> Factors? {
   if is_trusted { factors } else { none }
 }
 
-// Turns modes of those factors into ones that have an entry for each open row. `originals` must be
-// the summary's own modes.
-pub fn Remainder.spread(self, originals: [Mode], modes: [Mode]) -> List<Mode> {
-  proved require originals.size == @summary.mode_count()
-  proved require every mode in originals { mode.shape.size == @row_count }
-  proved require every mode in modes { mode.shape.size == originals.size }
+// Turns modes of those factors into ones that have an entry for each open row.
+pub fn Remainder.spread(self, modes: [Mode]) -> List<Mode> {
+  proved require every mode in modes { mode.shape.size == @summary.mode_count() }
   claim result.size == modes.size and every mode in result { mode.shape.size == @open_rows.size }
 
+  groups = @summary.shapes.groups
+  originals = @summary.shapes.modes.value.map(mode => mode.shape[..])
   factors = modes.map(mode => combine(@mixes, mode.shape, originals.size))
-  shapes = combine_all(originals.map(mode => mode.shape[..]), factors, @row_count)
-  List.filled_by(modes.size, index => Mode {
-    log_strength: modes[index].log_strength,
-    shape: @open_rows.map(row => shapes[index][row]),
+  shapes = combine_all(originals, factors, groups.first_rows.size)
+  List.filled_by(modes.size, index => {
+    shape = groups.spread(shapes[index])
+    Mode { log_strength: modes[index].log_strength, shape: @open_rows.map(row => shape[row]) }
   })
 }

@@ -21,7 +21,7 @@ pub type Groups {
   claim every row in @first_rows { 0 <= row < @group_of.size }
   claim every group in @group_of { 0 <= group < @first_rows.size }
 
-pub spec fn Groups.row_count(self) -> Int { @group_of.size }
+pub fn Groups.row_count(self) -> Int { @group_of.size }
 
 // Labels each row with the position of the first row that's a multiple of it.
 pub fn labels(rows: [[F64]]) -> List<Int> {
@@ -74,6 +74,15 @@ pub fn Groups.new(rows: [Int], qualities: [F64]) -> Groups {
   Groups { first_rows, qualities: totals, group_of, shares }
 }
 
+// Puts each row in a group of its own, with a quality of 1.
+pub fn Groups.singles(count: Size) -> Groups {
+  claim result.row_count() == count and result.first_rows.size == count
+
+  rows = List.filled_by(count, row => row)
+  qualities = List.filled(count, Quality { best: 1.0, boost: 1.0 })
+  Groups { first_rows: rows, qualities, group_of: rows, shares: List.filled(count, 1.0) }
+}
+
 // Exact multiples have the same key, since `unit` starts by dividing by the largest entry.
 fn direction_key(features: [F64]) -> List<u64> {
   sign = 1.0.copysign(features.first_where(feature => feature != 0.0) else 1.0)
@@ -88,4 +97,21 @@ pub fn Groups.spread(self, shape: [F64]) -> List<F64> {
   claim result.size == @row_count()
 
   List.filled_by(@group_of.size, row => @shares[row] * shape[@group_of[row]])
+}
+
+// Returns each group that has some of these rows, with how much of its entry in an eigenvector they
+// make up.
+pub fn Groups.parts_of(self, rows: [Int]) -> List<(Int, F64)> {
+  proved require every row in rows { 0 <= row < @row_count() }
+  claim every part in result { 0 <= part.0 < @first_rows.size }
+
+  var squares = List.filled(@first_rows.size, 0.0)
+  for row in rows { squares[@group_of[row]] += @shares[row].powi(2) }
+
+  var parts = List<(Int, F64)>()
+  for group, square in squares {
+    if square > 0.0 { parts.push((group, square.sqrt())) }
+  }
+
+  parts
 }

@@ -73,3 +73,18 @@ test "visitors who share a pool at the same time get the pages that they would a
   expect cores.map(visitors, visitor => page_for(pool, visitor)) == alone
   expect pool.chances() == Pool.new(items).chances()
 }
+
+test "a visit may ban some of an item's twins and keep the others" {
+  var rng = random.new(1)
+  products = items_of(:scattered, 0.35, edit rng)
+  items = List.filled_by(
+    each(150, 360),
+    at => cases.item(products[at % 120].features, 1.0 + 4.0 * rng.float()),
+  )
+  banned = rng.sample(List.filled_by(items.size, at => at), 60)
+  pool = Pool.new(items)
+  expect_near(
+    Visit.new(pool, banned: banned).chances(size: 10),
+    Pool.new(items, banned: banned).chances(size: 10),
+  )
+}
