@@ -38,18 +38,13 @@ push.
 - `draw_with` checks any extra numbers, but doesn't use them.
 
 ### Visits
-- A visit's required and banned items join its pool's. With nothing seen, its chances, largest size
-  and refusals are those of a new pool with the joined lists, the pool's first.
-- A seen item is shut out as if banned, and so is every exact multiple of it, negative ones too. So
-  may be an item that only misses being a multiple by the rounding of a 64-bit float. A required
-  item still appears.
-- The last *recent* entries of the seen list push look-alikes away as required items do, whatever
-  their quality and even if banned. They don't join the draw or count toward its size, and are never
-  refused for repeating or being alike. One that's within the tolerance of the others adds no push.
-- Pushing never costs a page. The largest size is the one with nothing pushing, and the oldest
-  entries stop, one at a time, until a fixed size can be reached. With a free size they all push.
-- A position that isn't in the pool is refused and named, in any list, as is a negative *recent*.
-- A visit's answers are as exact as a pool's. Where that needs it, it's about as slow as a new pool.
+- A seen item's negative multiples are shut out too. So may be an item that only misses being a
+  multiple by the rounding of a 64-bit float.
+- Recent items push whatever their quality, and even if banned. They're never refused for repeating,
+  being alike or being like required items. One that's within the tolerance of the others adds no push.
+- The largest size is the one with nothing pushing. A `recent` that's longer than the seen list means
+  all of it.
+- The joined lists have the pool's items first, which can decide the item that a refusal names.
 - The same numbers give the same subset from the same visit, but not the one that a new pool gives.
 
 ### Limits that the owner has accepted

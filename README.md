@@ -18,7 +18,7 @@ fn main() {
     Item { quality: 3.6, features: [0.0, 1.0, 9.0] },
   ]
 
-  // Items are named by their positions. Make the pool once, and draw from it on each visit.
+  // Items are named by their positions. Make the pool once, and draw from it for each page.
   pool = Pool.new(items, required: [4], banned: [3])
   var rng = random.new(Random.bytes(8).load_le64(0))
   page = pool.draw(edit rng, size: 3)
@@ -40,6 +40,60 @@ demo/main.stet is a longer example. Build it with `stet build demo/main.stet -o 
 A size that's too large fails with `SizeError.too_large(largest)`, and one below the number of
 required items with `SizeError.too_small(smallest)`.
 
+## A visitor's next page
+A *visit* is one visitor's view of a pool. Make the pool once, and a visit for each request.
+
+```stet
+import local/variety { Item, Pool, Visit }
+import random
+
+fn main() {
+  var rng = random.new(Random.bytes(8).load_le64(0))
+  pool = Pool.new(List.filled_by(25, _ => Item {
+    quality: F64(rng.between(1, 5)),
+    features: List.filled_by(32, _ => rng.normal()),
+  }))
+
+  // Keep these two lists for each visitor. This one gets pages of 10, 10 and 3.
+  disliked = [3, 14]
+  var seen = List<Int>()
+  loop {
+    visit = Visit.new(pool, banned: disliked, seen: seen, recent: 10)
+    if visit.largest_size() == 0 { break }
+    page = visit.draw(edit rng, size: min(10, visit.largest_size()))
+    Console.print("{page}")
+    seen += page
+  }
+}
+```
+
+`Visit.new(pool, required, banned, seen, recent)` needs only the pool. A visit has the same `draw`,
+`draw_with`, `numbers_needed`, `chances` and `largest_size` as a pool, with the same positions. It
+borrows its pool and never changes it, so one pool serves any number of visits at once.
+
+- **`required` and `banned` join the pool's.** With nothing seen, the chances, largest size and
+  refusals are those of a new pool with the joined lists.
+- **`seen` items are shut out,** and so is any item whose features are the same as theirs or an exact
+  multiple. A required item still appears. List them oldest first.
+- **The last `recent` of those push away their look-alikes,** as required items do, but they aren't in
+  the draw. It's 0 if you leave it out.
+- **Pushing never costs a page.** If a fixed size can't be reached, the oldest stop pushing, one at a
+  time, until it can. With a free size they all push.
+- A position that isn't in the pool fails with `PoolError.no_such_item`, and a negative `recent` with
+  `RecentError.negative_recent`.
+
+**Choose a `recent` of one or two pages,** and keep it well below the number of features. Each item
+that pushes uses up a direction, and when few are left, it's mostly noise that tells items apart.
+These are for a page of 10 after 110 seen, from 10,000 items of 128 features in 50 clusters:
+
+| `recent` | Items from the same cluster as one on the last page | Pages with three from one cluster |
+|-:|-:|-:|
+| 0 | 2.0 | 0.1% |
+| 10 | 0.4 | 0.2% |
+| 20 | 0.6 | 0.3% |
+| 50 | 1.1 | 1% |
+| 110 | 1.6 | 4% |
+
 ## How items are weighed
 Each item is a vector that points along its features and is as long as its quality. A subset's
 chance is in proportion to the square of the volume that its vectors span. This is a determinantal
@@ -53,24 +107,52 @@ point process, or with a fixed size a k-DPP.
   `chances()` is the average size. With a fixed size, only the qualities' ratios matter.
 - **Required items push away the items that are like them.** They're refused if they span no volume
   together, as when two have identical features.
+- **Beware of features that were once stored in 32 bits.** That rounds them by about 1e-7, and
+  anything over a fixed tolerance of 1e-9 is a new direction. So look-alikes such as
+  `[0.1, 0.2, 0.3]` and `[0.3, 0.6, 0.9]` can count as separate directions: they can be drawn
+  together, and seeing one doesn't shut out the other.
 
 ## Speed
-These are from bench/main.stet, on one core. Making a pool takes time in proportion to the items
-times the features squared. To change what's required or banned, make a new pool.
+These are the best of a few runs of bench/main.stet, on one core, with items rated 1 to 5. Each visit
+has 2 required items, 100 banned, 500 seen and a `recent` of 10. Making a pool takes time in
+proportion to the items times the features squared.
 
-| Items | Features | `Pool.new` | A draw of 10 |
-|-:|-:|-:|-:|
-| 1,000 | 64 | 10 ms | 0.05 ms |
-| 10,000 | 128 | 0.4 s | 0.4 ms |
-| 10,000 | 384 | 3.3 s | 0.5 ms |
-| 100,000 | 128 | 7 s | 5 ms |
-| 100,000 | 384 | 51 s | 5 ms |
-| 1,000,000 | 16 | 2.4 s | 120 ms |
+| Items | Features | `Pool.new` | Its draw of 10 | `Visit.new` and a draw of 10 | A visit's `chances` |
+|-:|-:|-:|-:|-:|-:|
+| 1,000 | 64 | 14 ms | 0.05 ms | 3 ms | 1 ms |
+| 10,000 | 128 | 0.3 s | 0.3 ms | 15 ms | 26 ms |
+| 10,000 | 384 | 2.5 s | 0.4 ms | 0.2 s | 0.3 s |
+| 100,000 | 128 | 7 s | 5 ms | 46 ms | 0.3 s |
+| 100,000 | 384 | 55 s | 5 ms | 0.4 s | 3 s |
+| 1,000,000 | 16 | 2.7 s | 130 ms | 130 ms | 70 ms |
+
+Long lists cost more. With 100,000 items of 128 features, a visit and its draw take about 70 ms with
+a `recent` of 500, 0.2 s with 50,000 seen, and as long as a new pool if nearly every item pushes.
+
+### When a visit is slow
+A visit works from a small summary of its pool. Where the summary's rounding errors could show, it
+starts again from the items, and takes about as long as a new pool, or 1.5 times that with items
+pushing. Its answers are as exact either way. That happens when:
+
+- **Some direction is very weak,** at under 1e-5 of the pool's total quality, which is the root of
+  the sum of the squares. A few items may be a million times better than the rest, or the features'
+  scales may be that far apart. If it's true of the pool itself, every visit is slow. So is every
+  visit if items lie just off the others' span, as 32-bit features that are mixes of each other do.
+- **The visit removes nearly all of a direction,** over 99.9% of its weight. It may ban, require or
+  have seen the last item with some tag, or an item that far outweighs the rest.
+- **Required or pushing items are nearly mixes of each other,** but not exactly. The limit is a
+  distance of about 1e-7 in an even pool, and up to 1e-3 in one with weak directions.
+- **It's refused as `required_too_alike`,** unless the features are identical. That takes half as
+  long as a new pool, and names the same item.
+
+If items have to stop pushing for a size, each call with that size works its weights out again. In
+those cases, that can take as long as a new pool too.
 
 ## What's proved
-Every call ends, and no index or integer in it is ever out of range. `chances` never panics. Just
-two panics aren't ruled out, and both depend on floating-point arithmetic: `Pool.new` panics if its
-eigenvalues don't converge, and a draw panics if no item has any weight left before it's full.
+Every call ends, and no index or integer in it is ever out of range. A pool's `chances` never
+panics. Just two panics aren't ruled out, and both depend on floating-point arithmetic. `Pool.new`,
+`Visit.new` and a visit's draws and chances panic if their eigenvalues don't converge, and a draw
+panics if no item has any weight left before it's full.
 
 The rest holds for every other call, whatever the random numbers are.
 
@@ -81,20 +163,28 @@ The rest holds for every other call, whatever the random numbers are.
   required items. So a valid request with no required items is always accepted.
 - `largest_size()` is never more than an item's number of features.
 
-**Sizes**
+**Making a visit**
+- The same is true of it, with the joined lists. It's also refused if a seen position isn't in the
+  list or `recent` is negative, and the number that's named really has that fault.
+
+**Sizes, for pools and visits**
 - `draw` and `chances` accept a free size, and every size from the number of required items up to
   `largest_size()`. So does `draw_with`, if its numbers are valid.
 - All three refuse a larger size with `largest_size()`, and a smaller one with the number of
   required items.
 - `draw_with` refuses too few numbers with how many it needs, and a bad one with its position.
 
-**Draws and chances**
+**Draws and chances, for pools and visits**
 - A draw of a fixed size has exactly that many items.
 - Every draw is in rising order. It has all the required items, no banned one, no item twice, no
   other item of quality 0, and no two items with identical features. Each pick is checked against
   the earlier ones as it's made, so rounding can't let in a repeat or a twin.
 - No reported chance is below 0 or above 1, because each is clamped to that range. A required item's
   is exactly 1, and a banned item's is exactly 0.
+- A visit never draws an item that was seen, or one with identical features, unless it's required.
+  Each pick is checked for that too. A seen item's chance is exactly 0, unless it's required.
+
+The compiler checks that a visit only reads its pool.
 
 ## What's only tested
 The floating-point arithmetic isn't proved. So it's only tested that no chance is a NaN, and that
@@ -111,8 +201,8 @@ when each is scaled to a length of 1. For two items, that's about the angle betw
 | From 1e-4 down to 1.01e-9 | 1e-14 divided by the gap, so 1e-6 at a gap of 1e-8 | exact |
 | Less | no limit, but at the largest size they add up to it | right for some tolerance from 1e-10 to 1e-8 |
 
-Below that last gap, chances can be wholly wrong if near twins are required or far better than the
-rest, and a subset with no volume can be drawn. NOTES.md has examples.
+Below that last gap, chances can be wholly wrong if near twins are required, pushing or far better
+than the rest, and a subset with no volume can be drawn. NOTES.md has examples.
 
 These are tested against that model too:
 - Subsets come up in proportion to their squared volumes, for gaps down to 1.01e-9.
@@ -121,7 +211,11 @@ These are tested against that model too:
 - With two near twins required and equal qualities, a draw of free size has some volume, whatever
   mixes of them are on offer.
 
+Visits are tested against the same model, to the same limits. It's only tested that multiples of a
+seen item are shut out, that its twins' chances are 0, that the right items push and leave the
+largest size alone, and that with nothing seen a visit answers and refuses as a new pool does.
+
 Those limits are for small pools. Larger ones are tested against the textbook formula, by counting
 draws, by drawing their largest size with random numbers at the ends of the range, and by checking
 that twins share one chance. A script checks that no long list of items or positions makes a call
-slow.
+slow, and another that a visit takes at most a twentieth of the time of a pool of 100,000.
