@@ -41,9 +41,10 @@ push.
 - A seen item's negative multiples are shut out too. So may be an item that only misses being a
   multiple by the rounding of a 64-bit float.
 - Recent items push whatever their quality, and even if banned. They're never refused for repeating,
-  being alike or being like required items. One that's within the tolerance of the others adds no push.
-- The largest size is the one with nothing pushing. A `recent` that's longer than the seen list means
-  all of it.
+  being alike or being like required items. One that's within the tolerance of the others adds no
+  push.
+- The largest size is the one with nothing pushing. A `recent` that's longer than the seen list
+  means all of it.
 - The joined lists have the pool's items first, which can decide the item that a refusal names.
 - The same numbers give the same subset from the same visit, but not the one that a new pool gives.
 
@@ -51,8 +52,8 @@ push.
 - We work in 64-bit floats, so rules 5 and 6 hold only as closely as README.md's table says.
 - Below a gap of 1e-9, chances can be wholly wrong if near twins are required, pushing or far better
   than the rest:
-  - With `[1, 0]` and `[1, 1e-13]` at a quality of 1e20, and `[0, 1]` at 1, a draw of 2 should be the
-    first two. We treat them as identical.
+  - With `[1, 0]` and `[1, 1e-13]` at a quality of 1e20, and `[0, 1]` at 1, a draw of 2 should be
+    the first two. We treat them as identical.
   - Require `[8e8, -8e8, -4e8, 7e8]` and that plus `[-6, 8, -4, -3]`. Offer that difference, and a
     million times it plus `[4, -3, 2, 3]`. A draw of 3 takes the first offer, which adds no volume.
 - Each new direction is tested only against the ones before it. In a pool that's built to defeat

@@ -73,14 +73,14 @@ borrows its pool and never changes it, so one pool serves any number of visits a
 
 - **`required` and `banned` join the pool's.** With nothing seen, the chances, largest size and
   refusals are those of a new pool with the joined lists.
-- **`seen` items are shut out,** and so is any item whose features are the same as theirs or an exact
-  multiple. A required item still appears. List them oldest first.
-- **The last `recent` of those push away their look-alikes,** as required items do, but they aren't in
-  the draw. It's 0 if you leave it out.
-- **Pushing never costs a page.** If a fixed size can't be reached, the oldest stop pushing, one at a
-  time, until it can. With a free size they all push.
-- A position that isn't in the pool fails with `PoolError.no_such_item`, and a negative `recent` with
-  `RecentError.negative_recent`.
+- **`seen` items are shut out,** and so is any item whose features are the same as theirs or an
+  exact multiple. A required item still appears. List them oldest first.
+- **The last `recent` of those push away their look-alikes,** as required items do, but they aren't
+  in the draw. It's 0 if you leave it out.
+- **Pushing never costs a page.** If a fixed size can't be reached, the oldest stop pushing, one at
+  a time, until it can. With a free size they all push.
+- A position that isn't in the pool fails with `PoolError.no_such_item`, and a negative `recent`
+  with `RecentError.negative_recent`.
 
 **Choose a `recent` of one or two pages,** and keep it well below the number of features. Each item
 that pushes uses up a direction, and when few are left, it's mostly noise that tells items apart.
@@ -113,8 +113,8 @@ point process, or with a fixed size a k-DPP.
   together, and seeing one doesn't shut out the other.
 
 ## Speed
-These are the best of a few runs of bench/main.stet, on one core, with items rated 1 to 5. Each visit
-has 2 required items, 100 banned, 500 seen and a `recent` of 10. Making a pool takes time in
+These are the best of a few runs of bench/main.stet, on one core, with items rated 1 to 5. Each
+visit has 2 required items, 100 banned, 500 seen and a `recent` of 10. Making a pool takes time in
 proportion to the items times the features squared.
 
 | Items | Features | `Pool.new` | Its draw of 10 | `Visit.new` and a draw of 10 | A visit's `chances` |
