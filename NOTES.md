@@ -1,11 +1,17 @@
 # Notes
 
 ## Open questions about the spec
-There are none.
+A page that's swapped needn't have come from the visit, so it can clash with the visit's lists. The
+ticket doesn't say what happens then, and we keep rule 2.
+
+1. May a visitor dismiss a required item? For now, that's refused.
+2. May an item stay if the visit bans it? For now, that's refused. The dismissed item may be banned.
+3. What if the page lacks a required item? For now, that item takes the place, as it would in a
+   draw. The swap is refused if it's a multiple of the dismissed item, or if two are missing.
 
 ## Rules that must always hold
 Rules 1 to 6 hold for a pool and for a visit. In a visit, rule 5's volume includes the items that
-push.
+push. Rules 1, 2, 3, 5 and 7 hold for a swap too, with the items that stay taken as required.
 
 1. If I ask for a size, I get exactly that many items, and none of them twice.
 2. Every draw has all of my required items, and none that I banned.
@@ -16,7 +22,9 @@ push.
 6. The chance that's reported for an item is how often it really appears.
 7. A visitor is never shown an item that they've seen, or one with identical features, unless it's
    required.
-8. A visit never changes its pool or another visit.
+8. A visit never changes its pool or another visit, and a swap never changes its visit.
+9. A swap changes exactly one place on the page, and every other item stays where it was.
+10. The page that comes back from a swap doesn't have the dismissed item.
 
 ## Other rules
 - A feature vector's length doesn't count, and twice the quality is four times the weight.
@@ -47,6 +55,15 @@ push.
   means all of it.
 - The joined lists have the pool's items first, which can decide the item that a refusal names.
 - The same numbers give the same subset from the same visit, but not the one that a new pool gives.
+
+### Swaps
+- A page that has an item twice is refused.
+- Items that stay may have been seen, or have a quality of 0. They're refused if they're too alike
+  to be required, even if a draw once gave them together by their tiny volume.
+- The dismissed item is never refused for its features or its quality, or for having been seen.
+- A position that isn't in the pool is reported before any other fault, even if it's the dismissed
+  one and isn't on the page either.
+- A swap that's refused uses no random numbers.
 
 ### Limits that the owner has accepted
 - We work in 64-bit floats, so rules 5 and 6 hold only as closely as README.md's table says.
