@@ -8,7 +8,7 @@ pub module
 
 must only panic explicitly
 
-part offer, visit
+part offer, swap, visit
 
 import random
 import ./numerics/mixture

@@ -5,7 +5,7 @@ import variety { Item, NumbersError, Pool, PoolError, RecentError, SizeError, Vi
 import ./cases { expect_frequencies, expect_near, item }
 import ./model { Subset }
 
-fn items_a() -> List<Item> {
+pub fn items_a() -> List<Item> {
   [
     item([1.0, 0.0]),
     item([0.0, 1.0]),
@@ -15,7 +15,7 @@ fn items_a() -> List<Item> {
   ]
 }
 
-fn items_b() -> List<Item> {
+pub fn items_b() -> List<Item> {
   [[1.0, 0.0, 0.0], [0.0, 1.0, 0.0], [0.0, 0.0, 1.0], [1.0, 1.0, 0.0], [1.0, 0.0, 1.0]].map(
     row => item(row)
   )
@@ -23,7 +23,7 @@ fn items_b() -> List<Item> {
 
 fn over(total: F64, parts: [F64]) -> List<F64> { parts.map(part => part / total) }
 
-fn subset(take members: List<Int>, weight: F64) -> Subset {
+pub fn subset(take members: List<Int>, weight: F64) -> Subset {
   Subset { members, log_weight: weight.ln() }
 }
 
