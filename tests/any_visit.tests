@@ -9,7 +9,7 @@ import ./near_twins
 
 // Returns items of any of the kinds that pools are tested with. Half get new qualities, which are
 // about as far apart as a pool's summary can take.
-fn any_items(edit rng: random.Rng) -> List<Whole> {
+pub fn any_items(edit rng: random.Rng) -> List<Whole> {
   var wholes = match rng.below(4) {
     0 => near_twins.near_twins(edit rng)
     1 => mixes.twins_and_mixes(edit rng).map(features => Whole { quality: 1e30, features })
@@ -25,7 +25,7 @@ fn any_items(edit rng: random.Rng) -> List<Whole> {
 }
 
 // The model knows nothing of the tolerance, so it can't give the chances of nearer items.
-fn items_outside_tolerance(edit rng: random.Rng) -> (List<Whole>, F64) {
+pub fn items_outside_tolerance(edit rng: random.Rng) -> (List<Whole>, F64) {
   loop {
     wholes = any_items(edit rng)
     gap = model.narrowest_gap(wholes)
@@ -40,7 +40,7 @@ fn some_of(wholes: [Whole], most: Int, edit rng: random.Rng) -> List<Int> {
 }
 
 // Returns a pool, and a request that includes the pool's own lists. The request may be impossible.
-fn any_request(wholes: [Whole], edit rng: random.Rng) -> (Pool, Request) {
+pub fn any_request(wholes: [Whole], edit rng: random.Rng) -> (Pool, Request) {
   loop {
     required = some_of(wholes, rng.below(2), edit rng)
     banned = some_of(wholes, rng.below(2), edit rng)
@@ -58,14 +58,14 @@ fn any_request(wholes: [Whole], edit rng: random.Rng) -> (Pool, Request) {
   }
 }
 
-fn visit_for(pool: Pool, request: Request) -> Visit {
+pub fn visit_for(pool: Pool, request: Request) -> Visit {
   from pool
 
   required = request.required[pool.required.size..]
   Visit.new(pool, required, request.banned[pool.banned.size..], request.seen, request.recent)
 }
 
-fn possible_request(wholes: [Whole], edit rng: random.Rng) -> (Pool, Request) {
+pub fn possible_request(wholes: [Whole], edit rng: random.Rng) -> (Pool, Request) {
   loop {
     (pool, request) = any_request(wholes, edit rng)
     if not request.unseen_subsets().is_empty() { return (pool, request) }

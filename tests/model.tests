@@ -156,6 +156,29 @@ pub fn Request.subsets(self, size: Int?) -> List<Subset> {
   []
 }
 
+// Returns each page that a swap may give, in the page's own order. If there are none, it's refused.
+pub fn Request.swaps(self, page: [Int], dismissed: Int) -> List<Subset> {
+  place = page.find(dismissed) else return []
+  staying = page[..place] + page[place + 1..]
+  if Set.of(page).size < page.size or page.any(at => @wholes.get(at) is none) { return [] }
+
+  next = Request {
+    ..self,
+    required: @required + staying,
+    seen: @seen + [dismissed],
+    recent: @recent + 1,
+  }
+
+  next.subsets(page.size).filter_map(subset => {
+    var members = page.list()
+    members[place] = subset.members.filter(at => not staying.has(at))[0]
+
+    // Even being required doesn't let these back in.
+    if is_multiple(@wholes[members[place]], @wholes[dismissed]) { return none }
+    Subset { ..subset, members }
+  })
+}
+
 // Weighs each subset by the volume that it spans with the pushing items, leaving out those that add
 // nothing to the required items or to each other.
 fn Request.pushed_subsets(self, pushing: [Int]) -> List<Subset> {

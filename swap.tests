@@ -1,0 +1,93 @@
+// Generated swaps in small pools, compared with the model.
+
+import ./tests/any_visit { possible_request, visit_for }
+import ./tests/cases { expect_near }
+import ./tests/model { Request, Whole }
+import ./tests/near_twins
+
+// Returns each item's chance of being on the page that a swap gives.
+fn Visit.swap_chances(self, page: [Int], dismissed: Int) -> List<F64> {
+  @after_dismissing(page, dismissed).chances(page.size)
+}
+
+// Returns a page in any order, and an item to dismiss. The swap may have any fault.
+fn any_swap(request: Request, edit rng: random.Rng) -> (List<Int>, Int) {
+  positions = List.filled_by(request.wholes.size, at => at)
+  var page = rng.sample(positions, rng.between(1, 3))
+  dismissed = page.first() else 0
+  for at in request.required {
+    if rng.chance(0.7) { _ = page.push_unique(at) }
+  }
+
+  if rng.chance(0.05) { page.push(rng.between(-1, positions.size)) }
+  rng.shuffle(edit page)
+  (page, if rng.chance(0.05) { rng.between(-1, positions.size) } else { dismissed })
+}
+
+fn possible_swap(edit rng: random.Rng) -> (Pool, Request, List<Int>, Int) {
+  loop {
+    (pool, request) = possible_request(cases.awkward_items(edit rng), edit rng)
+    (page, dismissed) = any_swap(request, edit rng)
+    if not request.swaps(page, dismissed).is_empty() { return (pool, request, page, dismissed) }
+  }
+}
+
+test "a swap is refused just when the model has no page, and else has its chances" (seed: Int) {
+  var rng = random.new(seed)
+  for _ in 0..5 {
+    (wholes, gap) = any_visit.items_outside_tolerance(edit rng)
+    (pool, request) = possible_request(wholes, edit rng)
+    visit = visit_for(pool, request)
+    for _ in 0..4 {
+      (page, dismissed) = any_swap(request, edit rng)
+      pages = request.swaps(page, dismissed)
+      swapped = visit.swap(edit rng, page, dismissed) catch _ {
+        expect pages.is_empty()
+        continue
+      }
+
+      expect pages.any(possible => possible.members == swapped)
+      expected = model.item_chances(pages, wholes.size)
+      expect_near(visit.swap_chances(page, dismissed), expected, near_twins.allowed_error(gap))
+    }
+  }
+}
+
+test "swapped pages come up in proportion to their squared volumes" {
+  var rng = random.new(each(0..60))
+  (pool, request, page, dismissed) = possible_swap(edit rng)
+  visit = visit_for(pool, request)
+  pages = request.swaps(page, dismissed)
+  cases.expect_frequencies(pages, () => visit.swap(edit rng, page, dismissed))
+}
+
+fn distance(wholes: [Whole], at: Int, others: [Int]) -> F64 {
+  model.distance(wholes[at], others.filter(other => other != at).map(other => wholes[other]))
+}
+
+// The tolerance is 1e-9, and within ten times that either way, both answers are right.
+test "however near the twins are, a swap is only refused for items within the tolerance" (
+  seed: Int,
+) {
+  var rng = random.new(seed)
+  for _ in 0..20 {
+    wholes = any_visit.any_items(edit rng)
+    (pool, request) = any_visit.any_request(wholes, edit rng)
+    visit = visit_for(pool, Request { ..request, seen: [] }) catch _ { continue }
+    (page, dismissed) = any_swap(request, edit rng)
+    kept = Set.of(request.required + page.filter(at => at != dismissed)).keys()
+    _ = visit.swap(edit rng, page, dismissed) catch problem {
+      if problem is :too_alike(at) { expect distance(wholes, at, kept) < 1e-8 }
+      if problem == :no_replacement and kept.size < page.size {
+        for at, whole in wholes {
+          if whole.quality == 0.0 or page.has(at) or request.banned.has(at) { continue }
+          expect distance(wholes, at, kept) < 1e-8 or distance(wholes, at, [dismissed]) < 1e-15
+        }
+      }
+
+      continue
+    }
+
+    expect kept.all(at => distance(wholes, at, kept) > 1e-10)
+  }
+}
