@@ -82,6 +82,28 @@ fn Offer.new(pool: Pool, required: [Int], is_shut_out: [Bool]) -> Offer fails Po
   Offer { pool, candidates, spanning, unpushed: Plan { rows: :grouped(groups), factors } }
 }
 
+// Returns what's left on offer when these items are always fixed, or none if the summary can't say.
+// They must include the required ones. A new offer would take them out of the summary, and so would
+// be slow if they outweigh the rest, as the items on a page often do.
+fn Offer.beside(self, fixed: [Int]) -> Offer? {
+  from self
+
+  :summarized(remainder) = @unpushed.rows else return none
+  real = span_of(@pool.items, fixed, @spanning)
+  if real.fixed_pivots.size < fixed.size { return none }
+
+  is_shut_out = @pool.shut_out_flags(List.filled(@pool.items.size, false), fixed)
+  open =
+    List.filled_by(@candidates.size, row => row).filter(row => not is_shut_out[@candidates[row]])
+  unpushed = try quick_plan(@pool.items, remainder.narrowed(open), fixed, real)
+  Offer {
+    pool: @pool,
+    candidates: open.map(row => @candidates[row]),
+    spanning: @spanning,
+    unpushed,
+  }
+}
+
 // `real` is the span of the fixed items and the pool's spanning ones.
 fn quick_plan(items: [Item], remainder: Remainder, fixed: [Int], real: Span) -> Plan? {
   proved require every item in items { item.features.size == remainder.summary.width }

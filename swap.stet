@@ -77,7 +77,7 @@ fn Visit.check_swap(self, page: [Int], dismissed: Int) fails SwapError {
 }
 
 // Returns the visit that a swap draws from. It requires the items that stay, and has just seen the
-// dismissed one.
+// dismissed one. It's only good for a draw of the page's size.
 fn Visit.after_dismissing(self, page: [Int], dismissed: Int) -> Visit fails PoolError {
   from self
 
@@ -85,7 +85,14 @@ fn Visit.after_dismissing(self, page: [Int], dismissed: Int) -> Visit fails Pool
   seen = @seen + [dismissed]
   is_banned = banned_flags(@banned, pool.items.size)
   kept = checked_required(pool.items, @required + page.filter(at => at != dismissed), is_banned)
-  offer = Offer.new(pool, kept, pool.shut_out_flags(is_banned, seen + kept))
+
+  // If there's room beside the dismissed item, it never has to stop pushing for one new item.
+  offer = if @offer.beside(kept + [dismissed]) is some(quick) and quick.room() > 0 {
+    quick
+  } else {
+    Offer.new(pool, kept, pool.shut_out_flags(is_banned, seen + kept))
+  }
+
   pushing = seen.last_items(@recent + 1)
   all_pushing = Frozen.of(offer.kernel(kept, pushing))
   Visit { required: kept, banned: @banned, seen, recent: pushing.size, offer, all_pushing }

@@ -1,7 +1,8 @@
-// Generated swaps in small pools, compared with the model.
+// Generated swaps, compared with the model, or in larger pools with a new visit.
 
 import ./tests/any_visit { possible_request, visit_for }
 import ./tests/cases { expect_near }
+import ./tests/larger { Kind, items_of }
 import ./tests/model { Request, Whole }
 import ./tests/near_twins
 
@@ -89,5 +90,39 @@ test "however near the twins are, a swap is only refused for items within the to
     }
 
     expect kept.all(at => distance(wholes, at, kept) > 1e-10)
+  }
+}
+
+test "a swap is quick and exact when the page's items far outweigh the rest" {
+  best = each(1e2, 1e3, 1e4)
+  wholes = [
+    Whole { quality: best, features: [3, 4, 1, 2] },
+    Whole { quality: best, features: [1, -2, 5, 1] },
+    Whole { quality: best, features: [-2, 4, -10, -2] },
+    Whole { quality: best, features: [4, 2, 6, 3] },
+    Whole { quality: 1.0, features: [1, 0, 0, 0] },
+    Whole { quality: 2.0, features: [0, 1, 1, 0] },
+    Whole { quality: 3.0, features: [1, 1, 1, -7] },
+  ]
+  pool = Pool.new(model.as_items(wholes))
+  visit = Visit.new(pool)
+  pages = Request { wholes, required: [], banned: [], seen: [], recent: 0 }.swaps([1, 0], 1)
+  expect visit.after_dismissing([1, 0], 1).is_quick()
+  expect_near(visit.swap_chances([1, 0], 1), model.item_chances(pages, wholes.size))
+}
+
+test "in a larger pool, a swap's chances are those of a visit that requires the items that stay" {
+  var rng = random.new(1)
+  kind = each(Kind.scattered, :one_hot, :flat)
+  pool = Pool.new(items_of(kind, each(0.0, 0.35, 3.0, 30.0), edit rng))
+  seen = List.filled_by(35, at => at)
+  recent = each(0, 35)
+  visit = Visit.new(pool, [], [50], seen, recent)
+  page = visit.draw(edit rng, min(each(1, 3, 10, 40), visit.largest_size()))
+  same = Visit.new(pool, page[1..], [50], seen + [page[0]], recent + 1)
+  if same.largest_size() < page.size {
+    expect visit.swap(edit rng, page, page[0]) fails :no_replacement
+  } else {
+    expect_near(visit.swap_chances(page, page[0]), same.chances(page.size))
   }
 }

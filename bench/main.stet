@@ -41,8 +41,13 @@ fn time_visits(pool: Pool, edit rng: random.Rng) {
   for recent in [10, 500] {
     var start = Clock.monotonic()
     visit = Visit.new(pool, positions[..2], positions[2..102], positions[102..], recent)
-    _ = visit.draw(edit rng, size: 10)
+    page = visit.draw(edit rng, size: 10)
     Console.print("a visit and a draw of 10, with {recent} recent: {Clock.monotonic() - start}")
+
+    dismissed = page.filter(at => not visit.required.has(at))[0]
+    start = Clock.monotonic()
+    _ = visit.swap(edit rng, page, dismissed)
+    Console.print("a swap on that page: {Clock.monotonic() - start}")
 
     start = Clock.monotonic()
     total = visit.chances(size: 10).sum()

@@ -153,6 +153,15 @@ pub fn Summary.without(self, shut_rows: [Int], take open_rows: List<Int>) -> Rem
   Remainder { summary: Summary { ..self, rows }, mixes, open_rows }
 }
 
+// Keeps just the open rows at these indexes. The others are still counted in the summary, so they
+// must be among the fixed rows from now on, or be multiples of those, which leaves them no weight.
+pub fn Remainder.narrowed(self, indexes: [Int]) -> Remainder {
+  proved require every index in indexes { 0 <= index < @open_rows.size }
+  claim result.summary.width == @summary.width and result.open_rows.size == indexes.size
+
+  Remainder { summary: @summary, mixes: @mixes, open_rows: indexes.map(index => @open_rows[index]) }
+}
+
 // Returns the factors of the remaining rows, or none if they can't be trusted. `real` is the span
 // of the fixed rows and of real ones that span the remainder, and `fixed` has just its pivots.
 pub fn Remainder.factors(self, fixed: [[F64]], real: Span) -> Factors? {

@@ -22,8 +22,10 @@ fn main() {
   Console.print("{pool.draw(edit rng, size: 1)} {pool.draw_with([0.9, 0.9])} {pool.chances()}")
   visit = Visit.new(pool, seen: [0], recent: 1)
   Console.print("{visit.draw(edit rng)} {visit.draw_with([])} {visit.chances()}")
+  _ = visit.swap(edit rng, [0], 0) catch reason { Console.print("{reason}") }
 }
 END
 stet prove
 test "$(stet run)" = "[0] [] [0.5]
-[] [] [0]"
+[] [] [0]
+nothing can take the dismissed item's place"

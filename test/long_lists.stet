@@ -1,7 +1,8 @@
-// Makes pools and visits from every mix of long and short arguments, whether they're accepted or
-// not. Each takes a fraction of a second, and would take minutes if its time grew with the square
-// of a list.
+// Makes pools, visits and swaps from every mix of long and short arguments, whether they're
+// accepted or not. Each takes a fraction of a second, and would take minutes if its time grew with
+// the square of a list.
 
+import random
 import tasks
 import variety { Item, Pool, PoolError, Visit }
 
@@ -50,6 +51,14 @@ fn is_visit_accepted(pool: Pool, required: [Int], banned: [Int], seen: [Int]) ->
   true
 }
 
+fn is_swap_accepted(pool: Pool, staying: [Int], seen: [Int]) -> Bool {
+  var rng = random.new(1)
+  visit = Visit.new(pool, seen: seen, recent: seen.size)
+  last = pool.items.size - 1
+  _ = visit.swap(edit rng, staying + [last], last) catch _ { return false }
+  true
+}
+
 fn main() {
   for features in Features.all {
     items =
@@ -77,6 +86,18 @@ fn main() {
           )
           if visited != is_possible { panic("the visit got the wrong verdict") }
         }
+      }
+    }
+
+    for staying in Positions.all {
+      for seen in Positions.all {
+        Log.line("{features.name} features, {staying.name} staying, {seen.name} seen")
+        swapped = tasks.isolated(
+          limits: tasks.Limits { cpu: :total(10s) },
+          () => is_swap_accepted(pool, positions(staying, 0), positions(seen, half / 2)),
+        )
+        is_possible = staying == :empty and features == :different
+        if swapped != is_possible { panic("the swap got the wrong verdict") }
       }
     }
   }

@@ -74,6 +74,36 @@ test "visitors who share a pool at the same time get the pages that they would a
   expect pool.chances() == Pool.new(items).chances()
 }
 
+fn swap_for(visit: Visit, dismissed: Int) -> List<Int> {
+  var rng = random.new(dismissed)
+  visit.swap(edit rng, [3, 0, 2, 1], dismissed)
+}
+
+test "swaps that share a visit at the same time give what they would alone, and don't change it" {
+  var rng = random.new(1)
+  pool = Pool.new(items_of(:scattered, 0.35, edit rng))
+  visit = Visit.new(pool, seen: [8, 9], recent: 1)
+  taps = [0, 1, 2, 3]
+  alone = taps.map(at => swap_for(Visit.new(pool, seen: [8, 9], recent: 1), at))
+  expect cores.map(taps, at => swap_for(visit, at)) == alone
+  expect visit.chances() == Visit.new(pool, seen: [8, 9], recent: 1).chances()
+}
+
+test "a visitor can dismiss items until none is left, and never sees one again, or its twin" {
+  var rng = random.new(2)
+  items = items_of(each(Kind.scattered, :clustered), each(0.35, 3.0, 30.0), edit rng)[..60].list()
+  pool = Pool.new(items + items)
+  var page = pool.draw(edit rng, size: 10), dismissed = List<Int>()
+  loop {
+    at = page[rng.below(10)]
+    visit = Visit.new(pool, seen: dismissed, recent: 40)
+    page = visit.swap(edit rng, page, at) catch :no_replacement { break }
+    dismissed.push(at)
+  }
+
+  expect dismissed.size == 50 and Set.of((dismissed + page).map(at => at % 60)).size == 60
+}
+
 test "a visit may ban some of an item's twins and keep the others" {
   var rng = random.new(1)
   products = items_of(:scattered, 0.35, edit rng)
