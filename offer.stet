@@ -87,6 +87,11 @@ fn Offer.new(pool: Pool, required: [Int], is_shut_out: [Bool]) -> Offer fails Po
 // be slow if they outweigh the rest, as the items on a page often do.
 fn Offer.beside(self, fixed: [Int]) -> Offer? {
   from self
+  proved require all_exist(@pool.items, fixed)
+  claim if result is some(left) { identical(left.pool, @pool) }
+  claim if result is some(left) {
+    every at in left.candidates { @candidates.has(at) and not fixed.has(at) }
+  }
 
   :summarized(remainder) = @unpushed.rows else return none
   real = span_of(@pool.items, fixed, @spanning)

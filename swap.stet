@@ -37,6 +37,30 @@ SwapError is Shown {
 // remember it, so add it to the next visit's seen or banned items.
 pub fn Visit.swap(self, edit rng: random.Rng, page: [Int], dismissed: Int) -> List<Int>
     fails SwapError {
+  claim terminates
+  claim never panics except [no_row_is_left, rotations_did_not_converge]
+  claim if succeeds {
+    is_one_change(page, dismissed, result) and not result.has(dismissed)
+  }
+
+  // The new page keeps the rules for a draw, with the items that stay taken as required.
+  claim if succeeds { is_allowed(@items(), @banned, result) }
+  claim if succeeds {
+    every at in @required { result.has(at) }
+  }
+
+  claim if succeeds {
+    every at in result {
+      page.has(at)
+        or @required.has(at)
+        or (@items()[at].quality > 0.0 and is_new(@items(), @seen + [dismissed], at))
+    }
+  }
+
+  claim if fails problem {
+    problem.is_true_of(self, page, dismissed) and identical(rng, old rng)
+  }
+
   @check_swap(page, dismissed)
   next = @after_dismissing(page, dismissed) catch problem {
     match problem {
@@ -48,14 +72,44 @@ pub fn Visit.swap(self, edit rng: random.Rng, page: [Int], dismissed: Int) -> Li
 
   if next.largest_size() < page.size { fail :no_replacement }
 
+  // Each required item has a place of its own.
+  proof pigeonhole(next.required, at => if page.has(at) { at } else { dismissed }, page)
   numbers = List.filled_by(next.numbers_needed(), _ => rng.float())
   drawn = next.subset_for(page.size - next.required.size, numbers)
+  prove is_allowed(@items(), @banned, drawn)
+  prove every at in drawn {
+    @keeps(page, dismissed, at) or is_new(@items(), @seen + [dismissed], at)
+  }
+
+  in_page_order(drawn, page, dismissed)
+}
+
+// Puts the drawn items where they were on the page, and the new one where the dismissed item was.
+fn in_page_order(drawn: [Int], page: [Int], dismissed: Int) -> List<Int> {
+  proved require drawn.size == page.size, drawn.all_distinct(at => at), page.all_distinct(at => at)
+  proved require page.has(dismissed), every at in page { drawn.has(at) == (at != dismissed) }
+  claim is_one_change(page, dismissed, result) and result.all_distinct(at => at)
+  claim every at in result { drawn.has(at) }
+  claim every at in drawn { result.has(at) }
+
+  prove if drawn.all(at => page.has(at)) { false } by { pigeonhole(drawn, at => at, page) }
   newcomer = drawn.filter(at => not page.has(at))[0]
-  page.map(at => if at == dismissed { newcomer } else { at })
+  swapped = page.map(at => if at == dismissed { newcomer } else { at })
+  proof pigeonhole(swapped, at => at, drawn)
+  swapped
 }
 
 // Checks for the faults that take no arithmetic to find.
 fn Visit.check_swap(self, page: [Int], dismissed: Int) fails SwapError {
+  claim if fails problem { problem.is_true_of(self, page, dismissed) }
+  claim if succeeds { all_exist(@items(), page) and page.all_distinct(at => at) }
+  claim if succeeds { page.has(dismissed) and not @required.has(dismissed) }
+  claim if succeeds {
+    every a in @required {
+      every b in @required { a == b or page.has(a) or page.has(b) }
+    }
+  }
+
   pool = @offer.pool
   for at in page + [dismissed] {
     if not (0 <= at < pool.items.size) { fail :not_in_pool(at) }
@@ -65,7 +119,9 @@ fn Visit.check_swap(self, page: [Int], dismissed: Int) fails SwapError {
   if @required.has(dismissed) { fail :required_dismissed(dismissed) }
 
   var is_on_page = List.filled(pool.items.size, false)
-  for at in page {
+  for place, at in page {
+    invariant every other in 0..is_on_page.size { is_on_page[other] == page[..place].has(other) }
+
     if is_on_page[at] { fail :repeated(at) }
     is_on_page[at] = true
   }
@@ -80,6 +136,20 @@ fn Visit.check_swap(self, page: [Int], dismissed: Int) fails SwapError {
 // dismissed one. It's only good for a draw of the page's size.
 fn Visit.after_dismissing(self, page: [Int], dismissed: Int) -> Visit fails PoolError {
   from self
+  proved require all_exist(@items(), page), page.has(dismissed)
+  claim if succeeds {
+    identical(result.items(), @items())
+      and result.banned == @banned
+      and result.seen == @seen + [dismissed]
+  }
+
+  claim if succeeds {
+    every at: Int { result.required.has(at) == @keeps(page, dismissed, at) }
+  }
+
+  claim succeeds
+    or (fails :required_and_banned(at) and @keeps(page, dismissed, at) and @banned.has(at))
+    or (fails :required_too_alike(at) and @keeps(page, dismissed, at))
 
   pool = @offer.pool
   seen = @seen + [dismissed]
@@ -96,4 +166,35 @@ fn Visit.after_dismissing(self, page: [Int], dismissed: Int) -> Visit fails Pool
   pushing = seen.last_items(@recent + 1)
   all_pushing = Frozen.of(offer.kernel(kept, pushing))
   Visit { required: kept, banned: @banned, seen, recent: pushing.size, offer, all_pushing }
+}
+
+// The claims above are written in terms of these definitions.
+
+// The pages differ at exactly one place, which is where the dismissed item was.
+pub spec fn is_one_change(page: [Int], dismissed: Int, swapped: [Int]) -> Bool {
+  swapped.size == page.size
+    and page.find(dismissed) is some(place)
+    and every index in 0..page.size { (swapped[index] != page[index]) == (index == place) }
+}
+
+// The item has to be on the new page, because it stays or is required.
+pub spec fn Visit.keeps(self, page: [Int], dismissed: Int, at: Int) -> Bool {
+  @required.has(at) or (page.has(at) and at != dismissed)
+}
+
+pub spec fn SwapError.is_true_of(self, visit: Visit, page: [Int], dismissed: Int) -> Bool {
+  match self {
+    :not_in_pool(at) => (page.has(at) or at == dismissed) and not (0 <= at < visit.items().size)
+    :not_on_page(at) => at == dismissed and not page.has(at)
+    :repeated(at) => any place, other in page { other == at and page[..place].has(at) }
+    :required_dismissed(at) => at == dismissed and visit.required.has(at)
+    :required_missing(at) => visit.required.has(at)
+      and not page.has(at)
+      and any other in visit.required { other != at and not page.has(other) }
+    :banned(at) => page.has(at) and at != dismissed and visit.banned.has(at)
+
+    // The rest of what these two say is only tested.
+    :too_alike(at) => visit.keeps(page, dismissed, at)
+    :no_replacement => all_exist(visit.items(), page) and page.has(dismissed)
+  }
 }

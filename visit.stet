@@ -23,6 +23,7 @@ pub type Visit {
   all_pushing: Frozen<Kernel>,
 }
   claim is_allowed(@items(), @banned, @required) and all_exist(@items(), @seen)
+  claim all_exist(@items(), @banned)
   claim every at in @offer.candidates {
     @items()[at].quality > 0.0 and not @banned.has(at) and not @seen.has(at)
   }
