@@ -94,6 +94,62 @@ These are for a page of 10 after 110 seen, from 10,000 items of 128 features in 
 | 50 | 1.1 | 1% |
 | 110 | 1.6 | 4% |
 
+## Swapping one item
+When a visitor taps "not this one", `visit.swap(edit rng, page, dismissed)` returns their page with
+a new item in that place, and the rest where they were. It doesn't change the visit, so add the
+dismissed item to the next visit's `seen` or `banned` items, and then it can't come back.
+
+```stet
+import local/variety { Item, Pool, Visit }
+import random
+
+fn main() {
+  var rng = random.new(Random.bytes(8).load_le64(0))
+  pool = Pool.new(List.filled_by(25, _ => Item {
+    quality: F64(rng.between(1, 5)),
+    features: List.filled_by(32, _ => rng.normal()),
+  }))
+
+  // Keep these two lists for each visitor.
+  var page = pool.draw(edit rng, size: 5)
+  var seen = List<Int>()
+  Console.print("{page}")
+
+  // This visitor taps the middle item, and then the one that took its place.
+  for _ in 0..2 {
+    dismissed = page[2]
+    visit = Visit.new(pool, seen: seen, recent: 10)
+    page = visit.swap(edit rng, page, dismissed)
+    seen.push(dismissed)  // Without this, the second swap could bring the first item back.
+    Console.print("{page}")
+  }
+}
+```
+
+The page is a list of the pool's positions in any order, and needn't have come from this visit.
+`dismissed` is one of those positions, and not an index into the page.
+
+- **The new item is drawn as for a page of that size,** with the items that stay taken as required.
+  So it's fine if those are among the `seen` items.
+- **The dismissed item counts as just seen,** so neither it nor a multiple can be the new item.
+- **It pushes its look-alikes away,** along with the recent items, and even if `recent` is 0. If
+  items have to stop pushing, it's the last to stop.
+- **The visit's required and banned items still count,** with the pool's. If the page lacks a
+  required item, that's the new one.
+
+A swap that can't be made fails with a `SwapError`. Each case but the last names an item.
+
+| Case | What's wrong |
+|-|-|
+| `not_in_pool(item)` | It's on the page or dismissed, but isn't a position in the pool. |
+| `not_on_page(item)` | It's dismissed, but isn't on the page. |
+| `repeated(item)` | It's on the page more than once. |
+| `required_dismissed(item)` | It's dismissed, but it's required. |
+| `required_missing(item)` | The page lacks it and another required item, and only one can be added. |
+| `banned(item)` | It would stay, but it's banned. |
+| `too_alike(item)` | It would stay or is required, but adds no direction to the other such items. |
+| `no_replacement` | Nothing can take the place. |
+
 ## How items are weighed
 Each item is a vector that points along its features and is as long as its quality. A subset's
 chance is in proportion to the square of the volume that its vectors span. This is a determinantal
@@ -129,6 +185,9 @@ proportion to the items times the features squared.
 Long lists cost more. With 100,000 items of 128 features, a visit and its draw take about 70 ms with
 a `recent` of 500, 0.2 s with 50,000 seen, and as long as a new pool if nearly every item pushes.
 
+A swap on a page of 10 takes no longer than `Visit.new` and its draw, at each size in the table.
+With 100,000 items of 128 features, it takes about half as long.
+
 ### When a visit is slow
 A visit works from a small summary of its pool. Where the summary's rounding errors could show, it
 starts again from the items, and takes about as long as a new pool, or 1.5 times that with items
@@ -148,11 +207,15 @@ pushing. Its answers are as exact either way. That happens when:
 If items have to stop pushing for a size, each call with that size works its weights out again. In
 those cases, that can take as long as a new pool too.
 
+A swap is slow if its visit is, or if the last two cases are true of the items on its page. Having
+nearly all of a direction on the page only makes it slow if the page is of the largest size, or the
+dismissed item is a mix of those that stay.
+
 ## What's proved
 Every call ends, and no index or integer in it is ever out of range. A pool's `chances` never
 panics. Just two panics aren't ruled out, and both depend on floating-point arithmetic. `Pool.new`,
-`Visit.new` and a visit's draws and chances panic if their eigenvalues don't converge, and a draw
-panics if no item has any weight left before it's full.
+`Visit.new` and a visit's draws, swaps and chances panic if their eigenvalues don't converge, and a
+draw or a swap panics if no item has any weight left before it's full.
 
 The rest holds for every other call, whatever the random numbers are.
 
@@ -184,7 +247,17 @@ The rest holds for every other call, whatever the random numbers are.
 - A visit never draws an item that was seen, or one with identical features, unless it's required.
   Each pick is checked for that too. A seen item's chance is exactly 0, unless it's required.
 
-The compiler checks that a visit only reads its pool.
+**Swaps**
+- A swap changes exactly one place, which is the dismissed item's, and every other item stays where
+  it was. The page that comes back doesn't have the dismissed item.
+- That page has all the required items, no banned one, no item twice, and no two items with
+  identical features.
+- Unless it's required, the new item has a quality above 0, wasn't seen, and doesn't have the same
+  features as a seen item or the dismissed one. As in a draw, the pick is checked as it's made.
+- A refusal for any of the first six reasons in the table is true of the item that it names.
+  `too_alike` names an item that would stay or is required. No refusal uses up a random number.
+
+The compiler checks that a visit only reads its pool, and that a swap only reads its visit.
 
 ## What's only tested
 The floating-point arithmetic isn't proved. So it's only tested that no chance is a NaN, and that
@@ -215,7 +288,12 @@ Visits are tested against the same model, to the same limits. It's only tested t
 seen item are shut out, that its twins' chances are 0, that the right items push and leave the
 largest size alone, and that with nothing seen a visit answers and refuses as a new pool does.
 
+Swaps are tested against it too. It's only tested that a swap is refused as `too_alike` or
+`no_replacement` just when it has to be, that the dismissed item's multiples are shut out, and that
+each new item has the right chance.
+
 Those limits are for small pools. Larger ones are tested against the textbook formula, by counting
 draws, by drawing their largest size with random numbers at the ends of the range, and by checking
 that twins share one chance. A script checks that no long list of items or positions makes a call
-slow, and another that a visit takes at most a twentieth of the time of a pool of 100,000.
+slow, and another that a visit takes at most a twentieth of the time of a pool of 100,000. A third
+checks that a swap takes at most twice as long as a visit and its draw.
