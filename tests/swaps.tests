@@ -112,6 +112,19 @@ test "items that are too alike can't stay, but one of them can be dismissed" {
   expect_swaps(visit, [0, 6, 1], 6, pages)
 }
 
+test "an item can't take the place if it would leave one that stays within the tolerance" {
+  // Item 2 is 1e-5 from the near twins' span, but each twin is 5e-14 from the other two's.
+  rows = [
+    [-8e8, 8e8, -8e8, 1e8],
+    [-8e8 + 3.0, 8e8 - 6.0, -8e8, 1e8 + 3.0],
+    [299_993.0, -599_992.0, 2.0, 300_003.0],
+    [-7.0, 5.0, 2.0, -2.0],
+  ]
+  pool = Pool.new(rows.map(row => item(row, 1e30)))
+  expect Visit.new(pool, required: [0, 1], seen: [3]).largest_size() == 2
+  expect_refusal(Visit.new(pool), [0, 1, 3], 3, :no_replacement)
+}
+
 test "a dismissed item can come back, unless the next visit has seen it" {
   pool = Pool.new(items_c()[..3].list())
   visit = Visit.new(pool)
