@@ -217,18 +217,23 @@ panics. Just two panics aren't ruled out, and both depend on floating-point arit
 `Visit.new` and a visit's draws, swaps and chances panic if their eigenvalues don't converge, and a
 draw or a swap panics if no item has any weight left before it's full.
 
-The rest holds for every other call, whatever the random numbers are.
+The rules below hold for every call that doesn't panic, whatever the random numbers are. In them,
+*identical* features are equal number for number. It's only tested that multiples, such as `[1, 2]`
+and `[2, 4]`, are kept apart too, and that look-alikes seldom appear together.
 
 **Making a pool**
 - It's refused if a quality or a feature is invalid, the feature counts differ, a position isn't in
   the list, or an item is both required and banned. The item that's named really has that fault.
 - Any other request is accepted, or else refused as `required_too_alike`, which names one of the
   required items. So a valid request with no required items is always accepted.
-- `largest_size()` is never more than an item's number of features.
+- `largest_size()` is never more than an item's number of features. It's only tested that it's the
+  most that the features can support.
 
 **Making a visit**
-- The same is true of it, with the joined lists. It's also refused if a seen position isn't in the
-  list or `recent` is negative, and the number that's named really has that fault.
+- Those three rules hold for a visit too, counting both its own required and banned items and its
+  pool's.
+- It's also refused if a seen position isn't in the pool or `recent` is negative. The number that's
+  named really has that fault.
 
 **Sizes, for pools and visits**
 - `draw` and `chances` accept a free size, and every size from the number of required items up to
@@ -254,8 +259,10 @@ The rest holds for every other call, whatever the random numbers are.
   identical features.
 - Unless it's required, the new item has a quality above 0, wasn't seen, and doesn't have the same
   features as a seen item or the dismissed one. As in a draw, the pick is checked as it's made.
-- A refusal for any of the first six reasons in the table is true of the item that it names.
-  `too_alike` names an item that would stay or is required. No refusal uses up a random number.
+- A refusal names an item that really has that fault, except for `too_alike` and `no_replacement`.
+  `too_alike` names an item that would stay or is required, but neither is proved to be deserved. So
+  it's only tested that a swap succeeds when something can take the place.
+- A swap that's refused uses no random numbers.
 
 The compiler checks that a visit only reads its pool, and that a swap only reads its visit.
 
