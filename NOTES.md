@@ -1,13 +1,7 @@
 # Notes
 
 ## Open questions about the spec
-A page that's swapped needn't have come from the visit, so it can clash with the visit's lists. The
-ticket doesn't say what happens then, and we keep rule 2.
-
-1. May a visitor dismiss a required item? For now, that's refused.
-2. May an item stay if the visit bans it? For now, that's refused. The dismissed item may be banned.
-3. What if the page lacks a required item? For now, that item takes the place, as it would in a
-   draw. The swap is refused if it's a multiple of the dismissed item, or if two are missing.
+None.
 
 ## Rules that must always hold
 Rules 1 to 6 hold for a pool and for a visit. In a visit, rule 5's volume includes the items that
@@ -58,6 +52,10 @@ push. Rules 1, 2, 3, 5 and 7 hold for a swap too, with the items that stay taken
 
 ### Swaps
 - A page that has an item twice is refused.
+- A required item can't be dismissed.
+- An item can't stay if the visit bans it. The dismissed item may be banned.
+- A required item that the page lacks takes the place, as it would in a draw. The swap is refused if
+  it's a multiple of the dismissed item, or if two are missing.
 - Items that stay may have been seen, or have a quality of 0. They're refused if they're too alike
   to be required, even if a draw once gave them together by their tiny volume.
 - The dismissed item is never refused for its features or its quality, or for having been seen.
@@ -73,6 +71,11 @@ push. Rules 1, 2, 3, 5 and 7 hold for a swap too, with the items that stay taken
     the first two. We treat them as identical.
   - Require `[8e8, -8e8, -4e8, 7e8]` and that plus `[-6, 8, -4, -3]`. Offer that difference, and a
     million times it plus `[4, -3, 2, 3]`. A draw of 3 takes the first offer, which adds no volume.
+- At or below that gap, which a raw timestamp among the features can reach:
+  - Chances can be far off even with equal qualities and no lists.
+  - Seeing or banning items can raise the largest size, or get the pool's own required items
+    refused.
+  - A swap can refuse a page that the pool drew.
 - Each new direction is tested only against the ones before it. In a pool that's built to defeat
   that (`leaning_items` in tests/twins.tests), the qualities change the largest size by one, and
   required items with next to no volume can be accepted.

@@ -168,6 +168,17 @@ point process, or with a fixed size a k-DPP.
   `[0.1, 0.2, 0.3]` and `[0.3, 0.6, 0.9]` can count as separate directions: they can be drawn
   together, and seeing one doesn't shut out the other.
 
+### Scale a feature that dwarfs the rest
+A raw timestamp, such as 1.7e9 beside features of about 1, leaves all the items pointing the same
+way to within about the tolerance of 1e-9. At or below the tolerance:
+
+- Chances can be far off, even with equal qualities and no lists.
+- Seeing or banning items can raise the largest size, or get the pool's own required items refused.
+- A swap can refuse a page that the pool drew.
+
+So scale such a feature to about the size of the others, as by subtracting its mean and dividing by
+its range.
+
 ## Speed
 These are the best of a few runs of bench/main.stet, on one core, with items rated 1 to 5. Each
 visit has 2 required items, 100 banned, 500 seen and a `recent` of 10. Making a pool takes time in
