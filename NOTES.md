@@ -14,8 +14,8 @@ push. Rules 1, 2, 3, 5 and 7 hold for a swap too, with the items that stay taken
    draw of that size works.
 5. A subset comes up in proportion to its squared volume, however far apart the qualities are.
 6. The chance that's reported for an item is how often it really appears.
-7. A visitor is never shown an item that they've seen, or one with identical features, unless it's
-   required.
+7. A visitor is never shown an item that they've seen, or a multiple of one, unless it's required.
+   In a swap, the dismissed item counts as seen.
 8. A visit never changes its pool or another visit, and a swap never changes its visit.
 9. A swap changes exactly one place on the page, and every other item stays where it was.
 10. The page that comes back from a swap doesn't have the dismissed item.
@@ -40,8 +40,7 @@ push. Rules 1, 2, 3, 5 and 7 hold for a swap too, with the items that stay taken
 - `draw_with` checks any extra numbers, but doesn't use them.
 
 ### Visits
-- A seen item's negative multiples are shut out too. So may be an item that only misses being a
-  multiple by the rounding of a 64-bit float.
+- Only a seen item's own multiples are shut out, and not the multiples of those in turn.
 - Recent items push whatever their quality, and even if banned. They're never refused for repeating,
   being alike or being like required items. One that's within the tolerance of the others adds no
   push.

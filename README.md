@@ -73,8 +73,12 @@ borrows its pool and never changes it, so one pool serves any number of visits a
 
 - **`required` and `banned` join the pool's.** With nothing seen, the chances, largest size and
   refusals are those of a new pool with the joined lists.
-- **`seen` items are shut out,** and so is any item whose features are the same as theirs or an
-  exact multiple. A required item still appears. List them oldest first.
+- **`seen` items are shut out,** and so is any item whose features are the same as theirs or a
+  multiple. A required item still appears. List them oldest first.
+- **A multiple needn't be exact.** Features count as multiples if, scaled to a length of 1 and
+  ignoring an overall sign, they're within 1e-15 of each other, and never if they're over 1e-12
+  apart. Between those, they may or may not. So seeing `[0.1, 0.2, 0.3]` shuts out
+  `[0.3, 0.6, 0.9]`, and seeing an embedding shuts out a scaled copy of it.
 - **The last `recent` of those push away their look-alikes,** as required items do, but they aren't
   in the draw. It's 0 if you leave it out.
 - **Pushing never costs a page.** If a fixed size can't be reached, the oldest stop pushing, one at
@@ -164,9 +168,9 @@ point process, or with a fixed size a k-DPP.
 - **Required items push away the items that are like them.** They're refused if they span no volume
   together, as when two have identical features.
 - **Beware of features that were once stored in 32 bits.** That rounds them by about 1e-7, and
-  anything over a fixed tolerance of 1e-9 is a new direction. So look-alikes such as
-  `[0.1, 0.2, 0.3]` and `[0.3, 0.6, 0.9]` can count as separate directions: they can be drawn
-  together, and seeing one doesn't shut out the other.
+  anything over a fixed tolerance of 1e-9 is a new direction. So multiples that were
+  each rounded to 32 bits can count as separate directions: they can be drawn together, and seeing
+  one doesn't shut out the other.
 
 ### Scale a feature that dwarfs the rest
 A raw timestamp, such as 1.7e9 beside features of about 1, leaves all the items pointing the same

@@ -129,7 +129,8 @@ fn Visit.check_swap(self, page: [Int], dismissed: Int) fails SwapError {
   // A required item that the page lacks has to be the new one.
   missing = @required.first_where(at => not is_on_page[at]) else return
   if @required.any(at => at != missing and not is_on_page[at]) { fail :required_missing(missing) }
-  if pool.twin_labels[missing] == pool.twin_labels[dismissed] { fail :no_replacement }
+  is_multiple = pool.shut_out_flags(List.filled(pool.items.size, false), [dismissed])
+  if is_multiple[missing] { fail :no_replacement }
 }
 
 // Returns the visit that a swap draws from. It requires the items that stay, and has just seen the

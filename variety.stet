@@ -12,6 +12,7 @@ part offer, swap, visit
 
 import random
 import ./numerics/mixture
+import ./numerics/multiples { Multiples }
 import ./numerics/projection { Projection, no_row_is_left }
 import ./numerics/span { Span }
 import ./numerics/spectrum { Factors, Mode, rotations_did_not_converge }
@@ -75,14 +76,15 @@ pub type Pool {
   pub readonly items: List<Item>,
   pub readonly required: List<Int>,  // These have no repeats.
   pub readonly banned: List<Int>,
-  twin_labels: List<Int>,  // Items have the same label if their features are multiples.
+  twin_labels: List<Int>,  // Items have the same label if their features are exact multiples.
+  multiples: Multiples,    // The labels that are multiples but for rounding.
   candidates: List<Int>,   // The items that a draw may add. A mode has an entry for each.
   modes: Frozen<List<Mode>>,
   spanning: List<Int>,  // A few candidates that add every direction that they all do.
   summary: Summary?,    // Visits are quick if there is one.
 }
   claim is_allowed(@items, @banned, @required)
-  claim @twin_labels.size == @items.size
+  claim @twin_labels.size == @items.size and @multiples.row_count == @items.size
   claim every label in @twin_labels { 0 <= label < @items.size }
   claim every at in @candidates { 0 <= at < @items.size and not @banned.has(at) }
   // No item is left out of the draws without a reason.
@@ -132,7 +134,9 @@ pub fn Pool.new(take items: List<Item>, required: [Int] = [], banned: [Int] = []
     if item.quality > 0.0 and not is_banned[at] and not kept.has(at) { candidates.push(at) }
   }
 
-  twin_labels = twins.labels(items.map(item => item.features[..]))
+  features = items.map(item => item.features[..])
+  twin_labels = twins.labels(features)
+  multiples = Multiples.new(features, feature_count(items), twin_labels)
   (groups, leaders) = grouped(items, twin_labels, candidates)
   span = span_of(items, kept, leaders)
   check_spanned(span, kept)
@@ -145,7 +149,17 @@ pub fn Pool.new(take items: List<Item>, required: [Int] = [], banned: [Int] = []
     none
   }
 
-  Pool { items, required: kept, banned, twin_labels, candidates, modes, spanning, summary }
+  Pool {
+    items,
+    required: kept,
+    banned,
+    twin_labels,
+    multiples,
+    candidates,
+    modes,
+    spanning,
+    summary,
+  }
 }
 
 fn banned_flags(banned: [Int], item_count: Size) -> List<Bool> fails PoolError {

@@ -91,7 +91,7 @@ pub fn Visit.new(
   Visit { required: kept, banned: all_banned, seen, recent: pushing.size, offer, all_pushing }
 }
 
-// Returns whether each item is banned, or is one of these or a twin of one.
+// Returns whether each item is banned, or is one of these or a multiple of one.
 fn Pool.shut_out_flags(self, is_banned: [Bool], positions: [Int]) -> List<Bool> {
   proved require is_banned.size == @items.size, all_exist(@items, positions)
   claim result.size == @items.size
@@ -101,6 +101,7 @@ fn Pool.shut_out_flags(self, is_banned: [Bool], positions: [Int]) -> List<Bool> 
 
   var is_label_used = List.filled(@items.size, false)
   for at in positions { is_label_used[@twin_labels[at]] = true }
+  @multiples.widen(edit is_label_used)
   List.filled_by(@items.size, at => is_banned[at] or is_label_used[@twin_labels[at]])
 }
 

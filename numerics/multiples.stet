@@ -1,0 +1,102 @@
+// Finds rows that are multiples of each other but for rounding. Scaled to a length of 1, and
+// whatever their signs, rows within 1e-15 of each other always count, and rows over 1e-12 apart
+// never do. Such rows can't just share a label, since a chain of them can reach any distance.
+
+import random
+import ./algebra
+
+// Rows are only compared if their keys are this close. It's 1e-15, plus the keys' rounding errors.
+const reach = 3e-15
+
+// Those count if they're within this distance. It's generous so that a search ends early, even
+// among many rows whose keys are all close.
+const most_distance = 5e-13
+
+// The key is the length of the row's direction along a fixed axis, so close rows have close keys.
+type Entry { label: Int, key: F64, direction: List<F64> }
+
+// It keeps just the rows whose keys are close to another's, in order of key. Most pools have none.
+pub type Multiples { entries: List<Entry>, pub readonly row_count: Size }
+  claim every entry in @entries { 0 <= entry.label < @row_count }
+  claim every entry in @entries { entry.direction.size == @entries[0].direction.size }
+
+// Each row's label is the position of the first row that's an exact multiple of it.
+pub fn Multiples.new(rows: [[F64]], width: Size, labels: [Int]) -> Multiples {
+  proved require labels.size == rows.size, every row in rows { row.size == width }
+  claim result.row_count == rows.size
+
+  // The axis has no pattern that real features could share.
+  var rng = random.new(1)
+  axis = algebra.unit(List.filled_by(width, _ => (1.0 + rng.float()).copysign(rng.float() - 0.5)))
+
+  var keys = List<(F64, Int)>()
+  for row, label in labels {
+    if label != row or rows[row].all(feature => feature == 0.0) { continue }
+    keys.push((careful_dot(direction_of(rows[row]), axis).abs(), label))
+  }
+
+  keys.sort_by(((key, _)) => key)
+  var entries = List<Entry>()
+  for at, (key, label) in keys {
+    if (at > 0 and key - keys[at - 1].0 <= reach)
+        or (at + 1 < keys.size and keys[at + 1].0 - key <= reach) {
+      entries.push(Entry { label, key, direction: direction_of(rows[label]) })
+    }
+  }
+
+  Multiples { entries, row_count: rows.size }
+}
+
+// Given a flag for each label, also flags the multiples of those that are flagged.
+pub fn Multiples.widen(self, edit is_flagged: [Bool]) {
+  proved require is_flagged.size == @row_count
+  claim every label in 0..@row_count {
+    if (old is_flagged)[label] { is_flagged[label] }
+  }
+
+  flagged = @entries.filter(entry => is_flagged[entry.label])
+  for entry in @entries {
+    if is_flagged[entry.label] { continue }
+    later = flagged[flagged.partition_point(other => entry.key - other.key > reach)..]
+    close = later[..later.partition_point(other => other.key - entry.key <= reach)]
+    is_flagged[entry.label] = close.any(other => are_near(entry.direction, other.direction))
+  }
+}
+
+fn are_near(a: [F64], b: [F64]) -> Bool {
+  require a.size == b.size
+
+  var same = 0.0, opposite = 0.0
+  for at in 0..a.size {
+    same += (a[at] - b[at]).powi(2)
+    opposite += (a[at] + b[at]).powi(2)
+    if min(same, opposite) > most_distance * most_distance { return false }
+  }
+
+  true
+}
+
+// This is like `algebra.unit`, but its error doesn't grow with the number of features.
+fn direction_of(row: [F64]) -> List<F64> {
+  claim result.size == row.size
+
+  var direction = algebra.unit(row)
+  algebra.divide(edit direction, careful_dot(direction, direction).sqrt())
+  direction
+}
+
+// Keeps what each addition rounds away, and adds it back at the end (Knuth's two-sum).
+fn careful_dot(a: [F64], b: [F64]) -> F64 {
+  require a.size == b.size
+
+  var total = 0.0, lost = 0.0
+  for at in 0..a.size {
+    term = a[at] * b[at]
+    sum = total + term
+    added = sum - total
+    lost += (total - (sum - added)) + (term - added)
+    total = sum
+  }
+
+  total + lost
+}
