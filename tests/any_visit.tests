@@ -73,7 +73,7 @@ pub fn possible_request(wholes: [Whole], edit rng: random.Rng) -> (Pool, Request
 }
 
 // Returns a free size, and every fixed size that the visit supports.
-fn sizes_of(visit: Visit) -> List<Int?> {
+pub fn sizes_of(visit: Visit) -> List<Int?> {
   var sizes: List<Int?> = [none]
   for size in visit.required.size..=visit.largest_size() { sizes.push(size) }
   sizes

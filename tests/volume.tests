@@ -1,7 +1,10 @@
 // Draws in which the unlikeliest items are picked, which magnifies rounding errors the most.
 
+import random
 import variety { Pool, Visit }
+import ./any_visit
 import ./cases { item }
+import ./model { Subset, Whole }
 
 test "the difference of near twins isn't drawn with both of them" {
   rows = [
@@ -16,4 +19,54 @@ test "the difference of near twins isn't drawn with both of them" {
   numbers = [0.0, top, 0.0, top, top, top]
   expect pool.draw_with(numbers, size: 3) is [1, 2, 3] | [1, 2, 4] | [1, 3, 4]
   expect Visit.new(pool).draw_with(numbers, size: 3) is [1, 2, 3] | [1, 2, 4] | [1, 3, 4]
+}
+
+// Returns near twins of one item, and the differences of some of them, in any order. Many of their
+// subsets have no volume.
+fn twins_and_differences(edit rng: random.Rng) -> List<Whole> {
+  width = rng.between(3, 5)
+  base = List.filled_by(width, _ => rng.between(-4, 4))
+  scale = 10.pow(rng.between(3, 8))
+  var rows = List.filled_by(rng.between(3, 4), _ => base.map(n => scale * n + rng.between(-4, 4)))
+  for _ in 0..rng.between(1, 2) {
+    pair = rng.sample(rows, 2)
+    rows.push(List.filled_by(width, at => pair[0][at] - pair[1][at]))
+  }
+
+  if rng.chance(0.5) { rows.push(List.filled_by(width, _ => rng.between(-4, 4))) }
+  rng.shuffle(edit rows)
+  spread = [0.0, 0.0, 2.0, 6.0, 30.0][rng.below(5)]
+  rows.map(features => Whole { quality: 10.0.pow(spread * rng.float()), features })
+}
+
+fn items_outside_tolerance(edit rng: random.Rng) -> List<Whole> {
+  loop {
+    wholes = twins_and_differences(edit rng)
+    if model.narrowest_gap(wholes) >= 1.01e-9 { return wholes }
+  }
+}
+
+fn expect_only(subsets: [Subset], edit rng: random.Rng, draw_with: fn([F64]) -> List<Int>) {
+  for _ in 0..40 {
+    drawn = draw_with(cases.edgy_numbers(edit rng, 10))
+    expect subsets.any(subset => subset.members == drawn)
+  }
+}
+
+test "outside the tolerance, no random numbers give a subset without volume" (seed: Int) {
+  var rng = random.new(seed)
+  for _ in 0..5 {
+    wholes = items_outside_tolerance(edit rng)
+    (pool, request) = any_visit.possible_request(wholes, edit rng)
+    subsets = model.possible_subsets(wholes, pool.required, pool.banned)
+    expect_only(subsets, edit rng, numbers => pool.draw_with(numbers))
+    for size in pool.required.size..=pool.largest_size() {
+      expect_only(subsets, edit rng, numbers => pool.draw_with(numbers, size))
+    }
+
+    visit = any_visit.visit_for(pool, request)
+    for size in any_visit.sizes_of(visit) {
+      expect_only(request.subsets(size), edit rng, numbers => visit.draw_with(numbers, size))
+    }
+  }
 }
