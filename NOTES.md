@@ -12,7 +12,8 @@ push. Rules 1, 2, 3, 5 and 7 hold for a swap too, with the items that stay taken
 3. Items with identical features never appear together.
 4. If I ask for more than the features can support, I'm refused and told the largest size, and a
    draw of that size works.
-5. A subset comes up in proportion to its squared volume, however far apart the qualities are.
+5. A subset comes up in proportion to its squared volume, however far apart the qualities are. Above
+   a gap of 1e-9, one with no volume never comes up, whatever the random numbers are.
 6. The chance that's reported for an item is how often it really appears.
 7. A visitor is never shown an item that they've seen, or a multiple of one, unless it's required.
    In a swap, the dismissed item counts as seen.
@@ -37,6 +38,7 @@ push. Rules 1, 2, 3, 5 and 7 hold for a swap too, with the items that stay taken
 - Every item is checked, even a banned one, and all must have the same number of features.
 - A list with no items is allowed, and its only draw is empty.
 - An item isn't picked when its chance at that step is below about 1e-13, which is rounding error.
+- If rounding lets in an item that adds no volume, the one that would add the most takes its place.
 - `draw_with` checks any extra numbers, but doesn't use them.
 
 ### Visits

@@ -301,6 +301,10 @@ than the rest, and a subset with no volume can be drawn. NOTES.md has examples.
 
 These are tested against that model too:
 - Subsets come up in proportion to their squared volumes, for gaps down to 1.01e-9.
+- Down to that gap, no random numbers give a subset with no volume, counting any items that push. A
+  draw in which rounding could have passed for weight is checked against the features, and an item
+  that adds no volume is replaced. The limit that rounding leaves is about 1e-14 times the number of
+  items drawn, and a subset with a smaller gap can't be told from one with no volume.
 - An item that's refused as `required_too_alike` is within 1e-8 of the other required items' span,
   and none that's accepted is within 1e-10 of it.
 - With two near twins required and equal qualities, a draw of free size has some volume, whatever

@@ -36,13 +36,14 @@ spec fn Rows.fit(self, pool: Pool, candidate_count: Int) -> Bool {
 type Plan { rows: Rows, factors: Factors }
   claim @factors.row_count == @rows.count()
 
-type Kernel { rows: Rows, modes: List<Mode> }
+type Kernel { rows: Rows, modes: List<Mode>, pushing: List<Int> }
   claim every mode in @modes { mode.shape.size == @rows.count() }
 
-fn Plan.finished(take self) -> Kernel {
+fn Plan.finished(take self, pushing: [Int]) -> Kernel {
   claim identical(result.rows, old @rows) and result.modes.size == (old @factors).mode_count()
+  claim result.pushing == pushing
 
-  Kernel { rows: take @rows, modes: (take @factors).modes() }
+  Kernel { rows: take @rows, modes: (take @factors).modes(), pushing }
 }
 
 // Offers each of the pool's candidates that isn't shut out.
@@ -126,7 +127,9 @@ fn quick_plan(items: [Item], remainder: Remainder, fixed: [Int], real: Span) -> 
 fn Offer.room(self) -> Int { @unpushed.factors.mode_count() }
 
 spec fn Offer.fits(self, kernel: Kernel) -> Bool {
-  kernel.rows.fit(@pool, @candidates.size) and kernel.modes.size <= @room()
+  kernel.rows.fit(@pool, @candidates.size)
+    and kernel.modes.size <= @room()
+    and all_exist(@pool.items, kernel.pushing)
 }
 
 // The most that it can take when these items are fixed. This is quick, but it can be wrong if items
@@ -156,8 +159,8 @@ fn Offer.kernel(self, required: [Int], pushing: [Int]) -> Kernel {
   proved require all_exist(@pool.items, required), all_exist(@pool.items, pushing)
   claim @fits(result) and if pushing.is_empty() { result.modes.size == @room() }
 
-  if pushing.is_empty() { return (copy @unpushed).finished() }
-  var kernel = @plan(required + pushing).finished()
+  if pushing.is_empty() { return (copy @unpushed).finished([]) }
+  var kernel = @plan(required + pushing).finished(pushing)
 
   // Items that are about as close as the tolerance can be counted as one direction without the
   // pushing items, and as two with them. The weakest modes come last.

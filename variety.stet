@@ -14,7 +14,7 @@ import random
 import ./numerics/mixture
 import ./numerics/multiples { Multiples }
 import ./numerics/projection { Projection, no_row_is_left }
-import ./numerics/span { Span }
+import ./numerics/span { Span, distances, find_mix }
 import ./numerics/spectrum { Factors, Mode, rotations_did_not_converge }
 import ./numerics/summary { Remainder, Summary }
 import ./numerics/twins { Groups }
@@ -420,7 +420,7 @@ fn Pool.subset_for(self, count: Int?, numbers: [F64]) -> List<Int> {
   chosen = mixture.choose(@modes.value, count, numbers)
   projection = Projection.new(@modes.value, chosen, @candidates.size)
   picks = numbers[@modes.value.size..][..chosen.size]
-  picked(@items, @required, [], @candidates, projection, picks)
+  picked(@items, @required, [], [], @candidates, projection, picks)
 }
 
 // Returns the required items, and a candidate for each number. The projection has a row for each
@@ -428,14 +428,17 @@ fn Pool.subset_for(self, count: Int?, numbers: [F64]) -> List<Int> {
 fn picked(
   items: [Item],
   required: [Int],
+  pushing: [Int],
   seen: [Int],
   candidates: [Int],
   take projection: Projection,
   numbers: [F64],
 ) -> List<Int> {
   proved require is_allowed(items, [], required),
+    all_exist(items, pushing),
     all_exist(items, seen),
     all_exist(items, candidates)
+  proved require every item in items { item.features.size == feature_count(items) }
   proved require projection.weights.size == candidates.size
   claim is_allowed(items, [], result) and result.is_sorted()
   claim every at in required { result.has(at) }
@@ -468,7 +471,34 @@ fn picked(
     projection.rule_out(row)
   }
 
+  if not projection.is_doubtful { return subset.sorted() }
+
+  // Each pass leaves the subset with one more direction.
+  for _ in numbers {
+    invariant subset.size == required.size + numbers.size and is_allowed(items, [], subset)
+
+    (place, at) = repair(items, required + pushing, subset[required.size..], candidates) else break
+    if not (can_join(items, subset, at) and can_join(items, seen, at)) { break }
+    subset[required.size + place] = at
+  }
+
   subset.sorted()
+}
+
+// Goes back to the features to find a pick that adds no volume. Returns its place, and the
+// candidate that would add the most instead, if any would. Such a pick only had the chance of a
+// rounding error, so its replacement needn't be random.
+fn repair(items: [Item], fixed: [Int], picks: [Int], candidates: [Int]) -> (Int, Int)? {
+  proved require every item in items { item.features.size == feature_count(items) }
+  proved require all_exist(items, fixed), all_exist(items, picks), all_exist(items, candidates)
+  claim if result is some((place, at)) { 0 <= place < picks.size and candidates.has(at) }
+
+  width = feature_count(items)
+  place = try find_mix(features_of(items, fixed), features_of(items, picks), width)
+  gaps = distances(features_of(items, fixed + picks), features_of(items, candidates), width)
+  rows = List.filled_by(gaps.size, row => row).filter(row => gaps[row] > 0.0)
+  best = try rows.max_by(row => items[candidates[row]].quality.ln() + gaps[row].ln())
+  (place, candidates[best])
 }
 
 fn can_join(items: [Item], subset: [Int], at: Int) -> Bool {

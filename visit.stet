@@ -224,7 +224,7 @@ fn Visit.subset_for(self, count: Int?, numbers: [F64]) -> List<Int> {
   projection =
     Projection.new(modes, List.filled_by(modes.size, index => index), @offer.candidates.size)
   picks = numbers[@offer.room()..][..chosen.size]
-  picked(@offer.pool.items, @required, @seen, @offer.candidates, projection, picks)
+  picked(@offer.pool.items, @required, kernel.pushing, @seen, @offer.candidates, projection, picks)
 }
 
 // The claims above are written in terms of these definitions.

@@ -5,7 +5,7 @@ import math
 import ./algebra { add_scaled, length }
 
 // A unit vector counts as a new direction only if it's further than this from the earlier ones.
-const tolerance = 1e-9
+pub const tolerance = 1e-9
 
 // How far rounding may have moved a row.
 const row_error = 1e-14
@@ -93,7 +93,7 @@ pub fn Frame.add_direction(edit self, pivot: Int) {
 // Returns how much of the pivots' rows it takes to make this row's coordinates. Their errors are
 // magnified that much in its leftover, which is a lot if it lies along the difference of near
 // twins.
-fn magnification(row: [F64], pivot_rows: [List<F64>]) -> F64 {
+pub fn magnification(row: [F64], pivot_rows: [List<F64>]) -> F64 {
   proved require pivot_rows.size <= row.size
   proved require every at, pivot_row in pivot_rows { pivot_row.size == at + 1 }
 
@@ -123,6 +123,13 @@ pub fn Frame.span_first(edit self, count: Size) -> List<Int> {
   }
 
   pivots
+}
+
+// Whether rounding could account for all of a row's leftover.
+pub fn Frame.is_mix(self, row: Int) -> Bool {
+  require 0 <= row < @rows.size
+
+  @leftovers[row] <= row_error * magnification(@rows[row], @pivot_rows)
 }
 
 // The shortest leftover that a direction came from, or 1 if there are none.

@@ -4,19 +4,29 @@
 
 import math
 import ./algebra { add_scaled, divide, length, remove_parts }
+import ./frame { magnification }
 import ./spectrum { Mode }
 
 // A weight this small can't be told from rounding error, so its row is never picked. The weights
 // add up to the number of picks that are left, so this bounds the chance that a row loses.
 const negligible = 1e-13
 
+// How far rounding may have moved a row's entries, if no items are within the tolerance.
+const shape_error = 1e-5
+
 pub type Projection {
   shapes: List<[F64]>,
   pub readonly weights: List<F64>,
+  // A row that was picked may have had no weight but for rounding error, which is magnified if it
+  // lies along the difference of earlier picks.
+  pub readonly is_doubtful: Bool,
   picked: List<List<F64>>,
+  coordinates: List<List<F64>>,  // Each pick's parts along those directions.
 }
   claim every shape in @shapes { shape.size == @weights.size }
   claim every direction in @picked { direction.size == @shapes.size }
+  claim @coordinates.size == @picked.size
+    and every at, parts in @coordinates { parts.size == at + 1 }
 
 // How many rows can still be proposed.
 pub spec fn Projection.rows_left(self) -> Int { @weights.count(weight => weight > negligible) }
@@ -34,7 +44,7 @@ pub fn Projection.new(modes: [Mode], chosen: [Int], row_count: Size) -> Projecti
     for row, entry in modes[index].shape { weights[row] += entry * entry }
   }
 
-  Projection { shapes, weights, picked: [] }
+  Projection { shapes, weights, is_doubtful: false, picked: [], coordinates: [] }
 }
 
 // Returns a row, with a chance in proportion to its weight, given a random number from 0 to 1.
@@ -62,8 +72,10 @@ pub fn Projection.pick(edit self, row: Int) {
 
   var direction = List.filled(@shapes.size, 0.0)
   for index, shape in @shapes { direction[index] = shape[row] }
-  _ = remove_parts(edit direction, @picked)
-  divide(edit direction, length(direction))
+  parts = remove_parts(edit direction, @picked)
+  leftover = length(direction)
+  divide(edit direction, leftover)
+  if leftover <= shape_error * (1.0 + magnification(parts, @coordinates)) { @is_doubtful = true }
 
   var overlaps = List.filled(@weights.size, 0.0)
   for index, shape in @shapes { add_scaled(edit overlaps, direction[index], shape) }
@@ -76,6 +88,7 @@ pub fn Projection.pick(edit self, row: Int) {
   }
 
   @picked.push(direction)
+  @coordinates.push(parts + [leftover])
 }
 
 // Keeps a row from being proposed again.

@@ -2,7 +2,7 @@
 // qualities, so those can't change the largest size.
 
 import ./algebra
-import ./frame { Frame }
+import ./frame { Frame, tolerance }
 
 pub data Span {
   frame: Frame,             // The other rows, with the fixed rows' directions already taken.
@@ -17,7 +17,7 @@ pub fn Span.new(fixed: [[F64]], others: [[F64]], width: Size) -> Span {
   claim every row in result.fixed_pivots { 0 <= row < fixed.size }
   claim every row in result.spanning { 0 <= row < others.size }
 
-  var whole = Frame.new((fixed + others).map(row => algebra.unit(row)), width)
+  var whole = frame_of(fixed + others, width)
   pivots = whole.span_first(whole.rows.size)
   spanning = pivots.filter(row => row >= fixed.size).map(row => row - fixed.size)
 
@@ -30,3 +30,36 @@ pub fn Span.new(fixed: [[F64]], others: [[F64]], width: Size) -> Span {
 
 // How many directions the other rows add.
 pub fn Span.added(self) -> Int { @frame.width - @frame.rank }
+
+// Returns the first of the others that's a mix of the fixed rows and the others before it.
+pub fn find_mix(fixed: [[F64]], others: [[F64]], width: Size) -> Int? {
+  proved require every row in fixed + others { row.size == width }
+  claim if result is some(row) { 0 <= row < others.size }
+
+  var frame = frame_of(fixed + others, width)
+  _ = frame.span_first(fixed.size)
+  for row in 0..others.size {
+    if frame.leftovers[fixed.size + row] == 0.0 or frame.is_mix(fixed.size + row) { return row }
+    frame.add_direction(fixed.size + row)
+  }
+
+  none
+}
+
+// Returns each of the others' distance from the fixed rows' span, or 0 if it's within the
+// tolerance.
+pub fn distances(fixed: [[F64]], others: [[F64]], width: Size) -> List<F64> {
+  proved require every row in fixed + others { row.size == width }
+  claim result.size == others.size
+
+  var frame = frame_of(fixed + others, width)
+  _ = frame.span_first(fixed.size)
+  frame.leftovers[fixed.size..].map(leftover => if leftover > tolerance { leftover } else { 0.0 })
+}
+
+fn frame_of(rows: [[F64]], width: Size) -> Frame {
+  proved require every row in rows { row.size == width }
+  claim result.rows.size == rows.size and result.width == width and result.rank == 0
+
+  Frame.new(rows.map(row => algebra.unit(row)), width)
+}
