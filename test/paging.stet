@@ -1,0 +1,40 @@
+// What the scripts that time a visitor's pages have in common.
+
+import random
+import variety { Item, Pool, Visit }
+
+// Returns a pool, and how long it took to make.
+pub fn timed_pool(take items: List<Item>) -> (Pool, Duration) {
+  start = Clock.monotonic()
+  pool = Pool.new(items)
+  (pool, Clock.monotonic() - start)
+}
+
+// It gets three tries, since the machine may be busy for a moment.
+pub fn page_within<E>(limit: Duration, what: Str, make_page: fn() -> List<Int> fails E) -> List<Int> {
+  var times = List<Duration>()
+  for _ in 0..3 {
+    start = Clock.monotonic()
+    page = make_page()
+    time = Clock.monotonic() - start
+    if time <= limit { return page }
+    times.push(time)
+  }
+
+  panic("{what} took {times}, and the limit is {limit}")
+}
+
+// Checks the time of each page of 10, and of swapping its first item, and that no item comes twice.
+pub fn check_pages(pool: Pool, page_count: Int, limit: Duration) {
+  var rng = random.new(2), seen = List<Int>()
+  for number in 1..=page_count {
+    page = page_within(limit, "page {number}", () => {
+      Visit.new(pool, seen: seen, recent: 10).draw(edit rng, size: 10)
+    })
+
+    visit = Visit.new(pool, seen: seen, recent: 10)
+    _ = page_within(limit, "page {number}'s swap", () => visit.swap(edit rng, page, page[0]))
+    if page.any(at => seen.has(at)) { panic("page {number} repeats an item") }
+    seen += page
+  }
+}
