@@ -1,0 +1,53 @@
+// Generated catalogs, in which paging should never have to start again from the items.
+
+import ./tests/cases { expect_near }
+
+// Returns the chances that a new pool gives, with the pushing items required and then left out.
+fn chances_from_new_pool(visit: Visit, size: Int) -> List<F64> {
+  items = visit.offer.pool.items
+  pushing = visit.seen.last_items(visit.recent)
+  banned = (visit.banned + visit.seen).filter(at => not pushing.has(at))
+  var chances = Pool.new(items, visit.required + pushing, banned).chances(size + pushing.size)
+  for at in pushing { chances[at] = 0.0 }
+  chances
+}
+
+fn expect_quick_and_exact_pages(pool: Pool, banned: [Int], edit rng: random.Rng) {
+  var seen = List<Int>()
+  for _ in 0..5 {
+    visit = Visit.new(pool, [], banned, seen, recent: 3)
+    page = visit.draw(edit rng, size: 3)
+    swapping = visit.after_dismissing(page, page[0])
+    expect visit.is_quick() and swapping.is_quick()
+    expect_near(visit.chances(size: 3), chances_from_new_pool(visit, 3), 1e-11)
+    expect_near(swapping.chances(size: 3), chances_from_new_pool(swapping, 3), 1e-11)
+    seen += page
+  }
+}
+
+test "paging stays quick and exact, however the best items outweigh the rest" (seed: Int) {
+  var rng = random.new(seed)
+  (kind, featured, best) = (rng.below(3), rng.between(1, 12), 10.0.pow(1.0 + 2.5 * rng.float()))
+  items = List.filled_by(100, at => Item {
+    quality: match kind {
+      0 => if at < featured { best } else { 1.0 }
+      1 => 1.0 + best / F64(at + 1).powi(3)
+      else => best.pow(rng.float().powi(10))
+    },
+    features: List.filled_by(12, _ => rng.normal()),
+  })
+
+  expect_quick_and_exact_pages(Pool.new(items), [], edit rng)
+}
+
+test "paging stays quick and exact if the best of an item's twins are banned" (seed: Int) {
+  var rng = random.new(seed)
+  products = List.filled_by(100, _ => List.filled_by(12, _ => rng.normal()))
+  items = List.filled_by([110, 300][rng.below(2)], at => Item {
+    quality: if 100 <= at < 110 { 10.0.pow(3.5 * rng.float()) } else { 1.0 + rng.float() },
+    features: products[at % 100],
+  })
+
+  banned = List.filled_by(items.size - 100, at => 100 + at)
+  expect_quick_and_exact_pages(Pool.new(items), banned, edit rng)
+}
