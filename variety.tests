@@ -43,7 +43,7 @@ test "an ordinary visit works from its pool's summary" {
 
 test "a visit doesn't trust the summary once an item that outweighed the rest is gone" {
   var items = rated_items(12)
-  items[0].quality = 1e5
+  items[0].quality = 2e5
   pool = Pool.new(items)
   expect Visit.new(pool, banned: [1]).is_quick()
   expect not Visit.new(pool, banned: [0]).is_quick()

@@ -10,6 +10,7 @@
 
 import math
 import ./algebra { combine, combine_all, divide, length }
+import ./precise { Precise, Vector }
 import ./span { Span }
 import ./spectrum { Factors, Mode }
 import ./twins { Groups, Quality }
@@ -22,23 +23,51 @@ const least_fraction = 1e-5
 // of the product, an item that's a mix of them keeps too little weight to be picked.
 const least_product = 1e-8
 
-// How much leaving items out may magnify the errors. It has no limit if they take a direction away.
-const most_growth = 1e3
+// The most that leaving items out may divide the directions' weights by, added up over them all.
+// Errors grow by its root, which has no limit if they take a direction away.
+const most_growth = 1e8
 
 // So many rows fit in the processor's nearest cache.
 const block_size = 32
+
+// So many entries of every shape fit in the next one.
+const stretch_size = 256
 
 // This is U. Its modes have an entry for each group.
 type Shapes { groups: Groups, modes: Frozen<List<Mode>> }
   claim every mode in @modes.value { mode.shape.size == @groups.first_rows.size }
 
+// Returns each shape's dot products with itself and those before it, counting just these parts of
+// these groups.
+fn Shapes.overlaps(self, parts: [(Int, F64)]) -> List<List<Precise>> {
+  proved require every part in parts { 0 <= part.0 < @groups.first_rows.size }
+  claim result.size == @modes.value.size and every index, row in result { row.size == index + 1 }
+
+  var totals = List.filled_by(@modes.value.size, index => List.filled(index + 1, Precise.new(0.0)))
+  for start in 0..parts.size by stretch_size {
+    stretch = parts[start..min(start + stretch_size, parts.size)]
+    vectors =
+      @modes.value.map(mode => Vector.new(stretch.map(((group, part)) => part * mode.shape[group])))
+    for index, vector in vectors {
+      for earlier in 0..index + 1 {
+        totals[index][earlier] = totals[index][earlier].plus(vector.dot(vectors[earlier]))
+      }
+    }
+  }
+
+  totals
+}
+
 pub type Summary {
   shapes: Frozen<Shapes>,
-  rows: List<List<F64>>,  // This is M, divided by the total quality.
+  overlaps: Frozen<List<List<Precise>>>,  // Rounding keeps these from being just 1s and 0s.
+  rows: List<List<F64>>,                  // This is M, divided by the total quality.
   pub readonly width: Size,
   total: Quality,
 }
   claim @rows.size == @shapes.modes.value.size and every row in @rows { row.size == @width }
+  claim @overlaps.value.size == @rows.size
+  claim every index, row in @overlaps.value { row.size == index + 1 }
 
 pub spec fn Summary.mode_count(self) -> Int { @rows.size }
 
@@ -77,7 +106,9 @@ pub fn Summary.new(
   }
 
   sums = mode_sums(rows, width, qualities.map(quality => quality.over(total)), modes)
-  Summary { shapes: Frozen.of(shapes), rows: sums, width, total }
+  overlaps =
+    Frozen.of(shapes.overlaps(List.filled_by(shapes.groups.first_rows.size, group => (group, 1.0))))
+  Summary { shapes: Frozen.of(shapes), overlaps, rows: sums, width, total }
 }
 
 // For each mode, adds up the rows, scaled to these lengths, times its entries.
@@ -118,36 +149,43 @@ pub fn Summary.without(self, shut_rows: [Int], take open_rows: List<Int>) -> Rem
     left.summary.width == @width and left.open_rows == old open_rows
   }
 
-  modes = @shapes.modes.value
-  lost_parts = @shapes.groups.parts_of(shut_rows)
-  lost = modes.map(mode => lost_parts.map(((group, part)) => part * mode.shape[group]))
+  // Whole groups come out, and what's left of them goes back in, so that no part that's nearly 1 is
+  // rounded.
+  parts_left = @shapes.groups.parts_without(shut_rows)
+  lost = @shapes.overlaps(parts_left.map(((group, _)) => (group, 1.0)))
+  regained = @shapes.overlaps(parts_left.filter(((_, part)) => part > 0.0))
 
-  // The shapes' dot products are now those of the identity, less those of the lost entries. This is
-  // Cholesky's decomposition of them, and its inverse.
-  var rows = List.filled(modes.size, List.filled(@width, 0.0))
-  var lower = List<List<F64>>(), mixes = List<List<F64>>(), growth = 0.0
-  for index in 0..modes.size {
-    invariant every earlier, others in lower { others.size == earlier + 1 }
+  // This is Cholesky's decomposition of the overlaps that remain, and its inverse.
+  var lower = List<Vector>(), mixes = List<List<F64>>(), growth = 0.0
+  for index, before in @overlaps.value {
+    invariant every earlier, others in lower { others.size() == earlier + 1 }
 
-    var parts = List<F64>()
+    overlaps =
+      List.filled_by(index + 1, at => before[at].minus(lost[index][at]).plus(regained[index][at]))
+    var parts = Vector.new([])
     for earlier, others in lower {
-      overlap = -math.dot(lost[index], lost[earlier]) - math.dot(parts, others[..earlier])
-      parts.push(overlap / others[earlier])
+      parts.push(overlaps[earlier].minus(parts.dot(others)).over(others.at(earlier)))
     }
 
-    size = (1.0 - math.dot(lost[index], lost[index]) - math.dot(parts, parts)).sqrt()
-    var mix = combine(mixes, parts, modes.size)
+    size = overlaps[index].minus(parts.dot(parts)).sqrt()
+    var mix = combine(mixes, parts.values(), @rows.size)
     mix[index] = -1.0
-    divide(edit mix, -size)
+    divide(edit mix, -size.value())
 
     // This also stops if the size is 0 or a NaN.
     growth += math.dot(mix, mix) - 1.0
     if not (growth <= most_growth) { return none }
 
     parts.push(size)
-    for earlier, part in parts { algebra.add_scaled(edit rows[earlier], part, @rows[index]) }
     lower.push(parts)
     mixes.push(mix)
+  }
+
+  var rows = List.filled(@rows.size, List.filled(@width, 0.0))
+  for index, parts in lower {
+    for earlier, part in parts.values() {
+      algebra.add_scaled(edit rows[earlier], part, @rows[index])
+    }
   }
 
   Remainder { summary: Summary { ..self, rows }, mixes, open_rows }

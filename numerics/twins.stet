@@ -99,19 +99,24 @@ pub fn Groups.spread(self, shape: [F64]) -> List<F64> {
   List.filled_by(@group_of.size, row => @shares[row] * shape[@group_of[row]])
 }
 
-// Returns each group that has some of these rows, with how much of its entry in an eigenvector they
-// make up.
-pub fn Groups.parts_of(self, rows: [Int]) -> List<(Int, F64)> {
+// Returns each group that has some of these rows, with how much of its entry in an eigenvector its
+// other rows make up.
+pub fn Groups.parts_without(self, rows: [Int]) -> List<(Int, F64)> {
   proved require every row in rows { 0 <= row < @row_count() }
   claim every part in result { 0 <= part.0 < @first_rows.size }
 
-  var squares = List.filled(@first_rows.size, 0.0)
-  for row in rows { squares[@group_of[row]] += @shares[row].powi(2) }
-
-  var parts = List<(Int, F64)>()
-  for group, square in squares {
-    if square > 0.0 { parts.push((group, square.sqrt())) }
+  var shares = copy @shares, has_lost = List.filled(@first_rows.size, false)
+  for row in rows {
+    shares[row] = 0.0
+    has_lost[@group_of[row]] = true
   }
 
-  parts
+  var squares = Map<Int, F64>()
+  for row, group in @group_of {
+    invariant every known, _ in squares { 0 <= known < @first_rows.size }
+
+    if has_lost[group] { squares.get_or_insert(group, 0.0) += shares[row].powi(2) }
+  }
+
+  squares.map((group, square) => (group, square.sqrt()))
 }

@@ -11,7 +11,11 @@ pub fn timed_pool(take items: List<Item>) -> (Pool, Duration) {
 }
 
 // It gets three tries, since the machine may be busy for a moment.
-pub fn page_within<E>(limit: Duration, what: Str, make_page: fn() -> List<Int> fails E) -> List<Int> {
+pub fn page_within<E>(
+  limit: Duration,
+  what: Str,
+  make_page: fn() -> List<Int> fails E,
+) -> List<Int> {
   var times = List<Duration>()
   for _ in 0..3 {
     start = Clock.monotonic()
