@@ -51,3 +51,18 @@ test "paging stays quick and exact if the best of an item's twins are banned" (s
   banned = List.filled_by(items.size - 100, at => 100 + at)
   expect_quick_and_exact_pages(Pool.new(items), banned, edit rng)
 }
+
+test "paging stays quick and exact if some features dwarf the rest" (seed: Int) {
+  var rng = random.new(seed)
+  scale = 10.0.pow(2.0 + 2.2 * rng.float())
+  spread = [0.0, 0.02, 0.8][rng.below(3)]
+  large = List.filled_by(rng.between(1, 2), _ => rng.below(12))
+  items = List.filled_by(100, _ => Item {
+    quality: F64(rng.between(1, 5)),
+    features: List.filled_by(12, at => {
+      if large.has(at) { scale * (1.0 - spread * rng.float()) } else { rng.normal() }
+    }),
+  })
+
+  expect_quick_and_exact_pages(Pool.new(items), [], edit rng)
+}
