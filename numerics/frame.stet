@@ -125,11 +125,18 @@ pub fn Frame.span_first(edit self, count: Size) -> List<Int> {
   pivots
 }
 
+// How many times over the pivots' rounding errors show in a row's leftover.
+pub fn Frame.magnification_of(self, row: Int) -> F64 {
+  require 0 <= row < @rows.size
+
+  magnification(@rows[row], @pivot_rows)
+}
+
 // Whether rounding could account for all of a row's leftover.
 pub fn Frame.is_mix(self, row: Int) -> Bool {
   require 0 <= row < @rows.size
 
-  @leftovers[row] <= row_error * magnification(@rows[row], @pivot_rows)
+  @leftovers[row] <= row_error * @magnification_of(row)
 }
 
 // The shortest leftover that a direction came from, or 1 if there are none.

@@ -42,8 +42,8 @@ pub fn Factors.new(take frame: Frame, qualities: [Quality]) -> Factors {
 pub fn Factors.mode_count(self) -> Int { @columns.size }
 
 // This is roughly half the weakest mode's `log_strength`.
-pub fn Factors.least_log_scale(self) -> F64 {
-  @columns.map(column => column.log_scale).min() else F64.infinity()
+pub fn Factors.least_log_length(self) -> F64 {
+  @columns.map(column => column.log_scale + length(column.entries).ln()).min() else F64.infinity()
 }
 
 pub fn Factors.modes(take self) -> List<Mode> {

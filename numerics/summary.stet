@@ -23,6 +23,12 @@ const least_fraction = 1e-5
 // of the product, an item that's a mix of them keeps too little weight to be picked.
 const least_product = 1e-8
 
+// That's the worst case, in which all the quality lies along the twins' difference. Little does if
+// every item is nearly alike, as when one feature dwarfs the rest. So for twins that are well clear
+// of the tolerance, it's enough that the errors' real magnification is within a tighter limit.
+const clear_distance = 1e-6
+const most_magnification = 1e7
+
 // The most that leaving items out may divide the directions' weights by, added up over them all.
 // Errors grow by its root, which has no limit if they take a direction away.
 const most_growth = 1e8
@@ -211,13 +217,18 @@ pub fn Remainder.factors(self, fixed: [[F64]], real: Span) -> Factors? {
   Summary { rows, width, total, .. } = @summary
   qualities = rows.map(row => Quality { ..total, boost: total.boost * length(row) })
   span = Span.new(fixed, rows.map(row => row[..]), width)
+  magnification =
+    length(List.filled_by(rows.size, at => length(rows[at]) * span.frame.magnification_of(at)))
   factors = Factors.new(take span.frame, qualities)
 
-  fraction = min(1.0, (factors.least_log_scale() - total.ln()).exp())
+  fraction = min(1.0, (factors.least_log_length() - total.ln()).exp())
+  distance = real.frame.least_pivot()
+  is_steady = fraction * distance >= least_product
+    or (distance >= clear_distance and magnification / fraction <= most_magnification)
   is_trusted = real.is_clear
     and factors.mode_count() == real.added()
     and fraction >= least_fraction
-    and fraction * real.frame.least_pivot() >= least_product
+    and is_steady
   if is_trusted { factors } else { none }
 }
 
