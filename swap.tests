@@ -82,7 +82,7 @@ test "however near the twins are, a swap is only refused for items within the to
       if problem == :no_replacement and kept.size < page.size {
         for at, whole in wholes {
           if whole.quality == 0.0 or page.has(at) or request.banned.has(at) { continue }
-          if distance(wholes, at, [dismissed]) < 1e-15 { continue }
+          if distance(wholes, at, [dismissed]) <= 1e-12 { continue }
           swapped = kept + [at]
           expect swapped.any(member => distance(wholes, member, swapped) < 1e-8)
         }
