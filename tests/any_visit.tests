@@ -155,3 +155,14 @@ test "however near the twins are, pushing leaves the largest size alone, and eve
     }
   }
 }
+
+// Any arithmetic of its own would show in the last bits.
+test "a visit with no lists does no work that its pool has done" (seed: Int) {
+  var rng = random.new(seed)
+  for _ in 0..10 {
+    (pool, _) = any_request(any_items(edit rng), edit rng)
+    visit = Visit.new(pool, recent: rng.below(3))
+    expect visit.largest_size() == pool.largest_size()
+    for size in sizes_of(visit) { expect visit.chances(size) == pool.chances(size) }
+  }
+}
