@@ -14,12 +14,13 @@ type Offer {
 
 // What the arithmetic has a row for. The pool's summary is far quicker, but can't always be
 // trusted.
-type Rows = summarized(Remainder) | grouped(Groups)
+type Rows = summarized(Remainder) | grouped(Groups) | whole_pool(Size)
 
 spec fn Rows.count(self) -> Int {
   match self {
     :summarized(remainder) => remainder.summary.mode_count()
     :grouped(groups) => groups.first_rows.size
+    :whole_pool(count) => count
   }
 }
 
@@ -29,21 +30,53 @@ spec fn Rows.fit(self, pool: Pool, candidate_count: Int) -> Bool {
     :summarized(remainder) => remainder.summary.width == feature_count(pool.items)
       and remainder.open_rows.size == candidate_count
     :grouped(groups) => groups.row_count() == candidate_count
+    :whole_pool(count) => count == candidate_count and count == pool.candidates.size
   }
 }
 
-// The first half of the work of finding a kernel's modes.
-type Plan { rows: Rows, factors: Factors }
-  claim @factors.row_count == @rows.count()
+// Enough of the work of finding a kernel's modes to know how many there are.
+type Work = factored(Factors) | done(Frozen<List<Mode>>)
 
-type Kernel { rows: Rows, modes: List<Mode>, pushing: List<Int> }
-  claim every mode in @modes { mode.shape.size == @rows.count() }
+fn Work.mode_count(self) -> Int {
+  match self {
+    :factored(factors) => factors.mode_count()
+    :done(modes) => modes.value.size
+  }
+}
+
+spec fn Work.has_rows(self, count: Int) -> Bool {
+  match self {
+    :factored(factors) => factors.row_count == count
+    :done(modes) => every mode in modes.value { mode.shape.size == count }
+  }
+}
+
+type Plan { rows: Rows, work: Work }
+  claim @work.has_rows(@rows.count())
+
+type Kernel { rows: Rows, modes: Frozen<List<Mode>>, pushing: List<Int> }
+  claim every mode in @modes.value { mode.shape.size == @rows.count() }
 
 fn Plan.finished(take self, pushing: [Int]) -> Kernel {
-  claim identical(result.rows, old @rows) and result.modes.size == (old @factors).mode_count()
+  claim identical(result.rows, old @rows) and result.modes.value.size == (old @work).mode_count()
   claim result.pushing == pushing
 
-  Kernel { rows: take @rows, modes: (take @factors).modes(), pushing }
+  modes = match take @work {
+    :factored(factors) => Frozen.of(factors.modes())
+    :done(known) => known
+  }
+
+  Kernel { rows: take @rows, modes, pushing }
+}
+
+// Offers all that the pool does, beside its own required items.
+fn Offer.whole(pool: Pool) -> Offer {
+  from pool
+  claim identical(result.pool, pool) and result.candidates == pool.candidates
+  claim result.room() == pool.modes.value.size
+
+  unpushed = Plan { rows: :whole_pool(pool.candidates.size), work: :done(pool.modes) }
+  Offer { pool, candidates: pool.candidates, spanning: pool.spanning, unpushed }
 }
 
 // Offers each of the pool's candidates that isn't shut out.
@@ -80,7 +113,12 @@ fn Offer.new(pool: Pool, required: [Int], is_shut_out: [Bool]) -> Offer fails Po
   check_spanned(span, required)
   spanning = span.spanning.map(row => leaders[row])
   factors = Factors.new(take span.frame, groups.qualities)
-  Offer { pool, candidates, spanning, unpushed: Plan { rows: :grouped(groups), factors } }
+  Offer {
+    pool,
+    candidates,
+    spanning,
+    unpushed: Plan { rows: :grouped(groups), work: :factored(factors) },
+  }
 }
 
 // Returns what's left on offer when these items are always fixed, or none if the summary can't say.
@@ -94,7 +132,7 @@ fn Offer.beside(self, fixed: [Int]) -> Offer? {
     every at in left.candidates { @candidates.has(at) and not fixed.has(at) }
   }
 
-  :summarized(remainder) = @unpushed.rows else return none
+  remainder = try @remainder()
   real = span_of(@pool.items, fixed, @spanning)
   if real.fixed_pivots.size < fixed.size { return none }
 
@@ -110,25 +148,35 @@ fn Offer.beside(self, fixed: [Int]) -> Offer? {
   }
 }
 
+fn Offer.remainder(self) -> Remainder? {
+  claim if result is some(left) { Rows.summarized(left).fit(@pool, @candidates.size) }
+
+  match @unpushed.rows {
+    :summarized(remainder) => remainder
+    :grouped(_) => none
+    :whole_pool(count) => @pool.summary?.without([], List.filled_by(count, row => row))
+  }
+}
+
 // `real` is the span of the fixed items and the pool's spanning ones.
 fn quick_plan(items: [Item], remainder: Remainder, fixed: [Int], real: Span) -> Plan? {
   proved require every item in items { item.features.size == remainder.summary.width }
   proved require all_exist(items, fixed), every row in real.fixed_pivots { 0 <= row < fixed.size }
   claim if result is some(plan) {
-    identical(plan.rows, :summarized(remainder)) and plan.factors.mode_count() == real.added()
+    identical(plan.rows, :summarized(remainder)) and plan.work.mode_count() == real.added()
   }
 
   pivots = real.fixed_pivots.map(row => fixed[row])
   factors = try remainder.factors(features_of(items, pivots), real)
-  Plan { rows: :summarized(remainder), factors }
+  Plan { rows: :summarized(remainder), work: :factored(factors) }
 }
 
 // The most items that a draw can take from the offer.
-fn Offer.room(self) -> Int { @unpushed.factors.mode_count() }
+fn Offer.room(self) -> Int { @unpushed.work.mode_count() }
 
 spec fn Offer.fits(self, kernel: Kernel) -> Bool {
   kernel.rows.fit(@pool, @candidates.size)
-    and kernel.modes.size <= @room()
+    and kernel.modes.value.size <= @room()
     and all_exist(@pool.items, kernel.pushing)
 }
 
@@ -152,19 +200,22 @@ fn Offer.plan(self, fixed: [Int]) -> Plan {
   (groups, leaders) = grouped(@pool.items, @pool.twin_labels, @candidates)
   span = span_of(@pool.items, fixed, leaders)
   factors = Factors.new(take span.frame, groups.qualities)
-  Plan { rows: :grouped(groups), factors }
+  Plan { rows: :grouped(groups), work: :factored(factors) }
 }
 
 fn Offer.kernel(self, required: [Int], pushing: [Int]) -> Kernel {
   proved require all_exist(@pool.items, required), all_exist(@pool.items, pushing)
-  claim @fits(result) and if pushing.is_empty() { result.modes.size == @room() }
+  claim @fits(result) and if pushing.is_empty() { result.modes.value.size == @room() }
 
   if pushing.is_empty() { return (copy @unpushed).finished([]) }
   var kernel = @plan(required + pushing).finished(pushing)
 
   // Items that are about as close as the tolerance can be counted as one direction without the
   // pushing items, and as two with them. The weakest modes come last.
-  kernel.modes.truncate(@room())
+  if kernel.modes.value.size > @room() {
+    kernel.modes = Frozen.of(kernel.modes.value[..@room()].list())
+  }
+
   kernel
 }
 
@@ -172,7 +223,7 @@ fn Offer.kernel(self, required: [Int], pushing: [Int]) -> Kernel {
 fn Offer.kernel_for(self, count: Int, required: [Int], entries: [Int]) -> Kernel {
   require 0 <= count <= @room()
   proved require all_exist(@pool.items, required), all_exist(@pool.items, entries)
-  claim @fits(result) and result.modes.size >= count
+  claim @fits(result) and result.modes.value.size >= count
 
   starts = List.filled_by(entries.size, at => at)
 
@@ -180,7 +231,7 @@ fn Offer.kernel_for(self, count: Int, required: [Int], entries: [Int]) -> Kernel
   for aim in count..@room() + 1 {
     stopped = starts.partition_point(first => @likely_room(required + entries[first..]) < aim)
     kernel = @kernel(required, entries[stopped..])
-    if kernel.modes.size >= count { return kernel }
+    if kernel.modes.value.size >= count { return kernel }
   }
 
   @kernel(required, [])
@@ -195,5 +246,6 @@ fn Offer.spread(self, rows: Rows, modes: [Mode]) -> List<Mode> {
   match rows {
     :summarized(remainder) => remainder.spread(modes)
     :grouped(groups) => spread(groups, modes)
+    :whole_pool(_) => modes.list()
   }
 }

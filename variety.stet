@@ -92,6 +92,7 @@ pub type Pool {
     @candidates.has(at) == (item.quality > 0.0 and not @banned.has(at) and not @required.has(at))
   }
   claim every mode in @modes.value { mode.shape.size == @candidates.size }
+  claim @required.size + @modes.value.size <= feature_count(@items)
   claim is_well_formed(@items, [], @banned) and all_exist(@items, @spanning)
   claim if @summary is some(made) {
     made.row_count() == @candidates.size and made.width == feature_count(@items)

@@ -84,8 +84,13 @@ pub fn Visit.new(
 
   if recent < 0 { fail RecentError.negative_recent(recent) }
 
-  // A required item's twins can't be drawn either.
-  offer = Offer.new(pool, kept, pool.shut_out_flags(is_banned, seen + kept))
+  offer = if kept.size == pool.required.size and banned.is_empty() and seen.is_empty() {
+    Offer.whole(pool)
+  } else {
+    // A required item's twins can't be drawn either.
+    Offer.new(pool, kept, pool.shut_out_flags(is_banned, seen + kept))
+  }
+
   pushing = seen.last_items(recent)
   all_pushing = Frozen.of(offer.kernel(kept, pushing))
   Visit { required: kept, banned: all_banned, seen, recent: pushing.size, offer, all_pushing }
@@ -138,16 +143,16 @@ pub fn Visit.chances(self, size: Int? = none) -> List<F64> fails SizeError {
 
   count = pick_count(size, @required.size, @largest_size())
   kernel = @kernel_for(count)
-  modes = @offer.spread(kernel.rows, kernel.modes)
+  modes = @offer.spread(kernel.rows, kernel.modes.value)
   item_chances(@offer.pool.items.size, @required, @offer.candidates, modes, count)
 }
 
 // Returns the kernel for a draw that adds this many items to the required ones.
 fn Visit.kernel_for(self, count: Int?) -> Frozen<Kernel> {
   require 0 <= (count else 0) <= @offer.room()
-  claim @offer.fits(result.value) and result.modes.size >= (count else 0)
+  claim @offer.fits(result.value) and result.modes.value.size >= (count else 0)
 
-  if count is some(fixed) and fixed > @all_pushing.modes.size {
+  if count is some(fixed) and fixed > @all_pushing.modes.value.size {
     Frozen.of(@offer.kernel_for(fixed, @required, @seen.last_items(@recent)))
   } else {
     @all_pushing
@@ -219,7 +224,8 @@ fn Visit.subset_for(self, count: Int?, numbers: [F64]) -> List<Int> {
   claim if count is some(fixed) { result.size == @required.size + fixed }
 
   kernel = @kernel_for(count)
-  chosen = mixture.choose(kernel.modes, count, numbers).map(index => kernel.modes[index])
+  chosen =
+    mixture.choose(kernel.modes.value, count, numbers).map(index => kernel.modes.value[index])
   modes = @offer.spread(kernel.rows, chosen)
   projection =
     Projection.new(modes, List.filled_by(modes.size, index => index), @offer.candidates.size)
