@@ -100,16 +100,22 @@ fn Offer.new(pool: Pool, required: [Int], is_shut_out: [Bool]) -> Offer fails Po
     }
   }
 
-  // If the required items may be too alike, a new pool's arithmetic decides, and names the item.
-  real = span_of(pool.items, required, pool.spanning)
-  if real.fixed_pivots.size == required.size
-      and pool.summary?.without(shut_rows, open_rows) is some(remainder)
-      and quick_plan(pool.items, remainder, required, real) is some(unpushed) {
-    return Offer { pool, candidates, spanning: pool.spanning, unpushed }
+  if pool.summary?.without(shut_rows, open_rows) is some(remainder) {
+    real = pool.span(required, pool.spanning)
+    if real.fixed_pivots.size == required.size
+        and quick_plan(pool.items, remainder, required, real) is some(unpushed) {
+      return Offer { pool, candidates, spanning: pool.spanning, unpushed }
+    }
   }
 
   (groups, leaders) = grouped(pool.items, pool.twin_labels, candidates)
-  span = span_of(pool.items, required, leaders)
+  var span = pool.span(required, leaders)
+
+  // If the required items may be too alike, a new pool's arithmetic decides, and names the item.
+  if pool.basis is not none and span.fixed_pivots.size < required.size {
+    span = span_of(pool.items, required, leaders)
+  }
+
   check_spanned(span, required)
   spanning = span.spanning.map(row => leaders[row])
   factors = Factors.new(take span.frame, groups.qualities)
@@ -133,7 +139,7 @@ fn Offer.beside(self, fixed: [Int]) -> Offer? {
   }
 
   remainder = try @remainder()
-  real = span_of(@pool.items, fixed, @spanning)
+  real = @pool.span(fixed, @spanning)
   if real.fixed_pivots.size < fixed.size { return none }
 
   is_shut_out = @pool.shut_out_flags(List.filled(@pool.items.size, false), fixed)
@@ -156,6 +162,31 @@ fn Offer.remainder(self) -> Remainder? {
     :grouped(_) => none
     :whole_pool(count) => @pool.summary?.without([], List.filled_by(count, row => row))
   }
+}
+
+// Works from the pool's basis if it has one. That rounds differently, so near the tolerance the
+// features decide, as they would in a new pool.
+fn Pool.span(self, fixed: [Int], others: [Int]) -> Span {
+  proved require all_exist(@items, fixed), all_exist(@items, others)
+  claim result.frame.rows.size == others.size and result.frame.width <= feature_count(@items)
+  claim every row in result.fixed_pivots { 0 <= row < fixed.size }
+  claim every row in result.spanning { 0 <= row < others.size }
+
+  positions = fixed + others
+  if @basis?.shortened(features_of(@items, positions), positions.map(at => @group_of(at)))
+      is some((short, width)) {
+    rows = short.map(row => row[..])
+    span = Span.new(rows[..fixed.size], rows[fixed.size..], width)
+    if span.is_clear and span.is_firm and span.frame.is_firm() { return span }
+  }
+
+  span_of(@items, fixed, others)
+}
+
+fn Pool.group_of(self, at: Int) -> Int? {
+  proved require 0 <= at < @items.size
+
+  @label_groups[@twin_labels[at]]
 }
 
 // `real` is the span of the fixed items and the pool's spanning ones.
@@ -185,7 +216,7 @@ spec fn Offer.fits(self, kernel: Kernel) -> Bool {
 fn Offer.likely_room(self, fixed: [Int]) -> Int {
   proved require all_exist(@pool.items, fixed)
 
-  span_of(@pool.items, fixed, @spanning).added()
+  @pool.span(fixed, @spanning).added()
 }
 
 fn Offer.plan(self, fixed: [Int]) -> Plan {
@@ -193,12 +224,12 @@ fn Offer.plan(self, fixed: [Int]) -> Plan {
   claim result.rows.fit(@pool, @candidates.size)
 
   if @unpushed.rows is :summarized(remainder) {
-    real = span_of(@pool.items, fixed, @spanning)
+    real = @pool.span(fixed, @spanning)
     if quick_plan(@pool.items, remainder, fixed, real) is some(plan) { return plan }
   }
 
   (groups, leaders) = grouped(@pool.items, @pool.twin_labels, @candidates)
-  span = span_of(@pool.items, fixed, leaders)
+  span = @pool.span(fixed, leaders)
   factors = Factors.new(take span.frame, groups.qualities)
   Plan { rows: :grouped(groups), work: :factored(factors) }
 }

@@ -11,6 +11,7 @@ must only panic explicitly
 part offer, swap, visit
 
 import random
+import ./numerics/basis { Basis }
 import ./numerics/mixture
 import ./numerics/multiples { Multiples }
 import ./numerics/projection { Projection, no_row_is_left }
@@ -80,8 +81,10 @@ pub type Pool {
   multiples: Multiples,    // The labels that are multiples but for rounding.
   candidates: List<Int>,   // The items that a draw may add. A mode has an entry for each.
   modes: Frozen<List<Mode>>,
-  spanning: List<Int>,  // A few candidates that add every direction that they all do.
-  summary: Summary?,    // Visits are quick if there is one.
+  spanning: List<Int>,       // A few candidates that add every direction that they all do.
+  summary: Summary?,         // Visits are quick if there is one.
+  basis: Basis?,             // It has a row for each group of twins among the candidates.
+  label_groups: List<Int?>,  // Each twin label's group, if it has one.
 }
   claim is_allowed(@items, @banned, @required)
   claim @twin_labels.size == @items.size and @multiples.row_count == @items.size
@@ -94,6 +97,8 @@ pub type Pool {
   claim every mode in @modes.value { mode.shape.size == @candidates.size }
   claim @required.size + @modes.value.size <= feature_count(@items)
   claim is_well_formed(@items, [], @banned) and all_exist(@items, @spanning)
+  claim @label_groups.size == @items.size
+  claim if @basis is some(made) { made.width == feature_count(@items) }
   claim if @summary is some(made) {
     made.row_count() == @candidates.size and made.width == feature_count(@items)
   }
@@ -144,11 +149,14 @@ pub fn Pool.new(take items: List<Item>, required: [Int] = [], banned: [Int] = []
   spanning = span.spanning.map(row => leaders[row])
   group_modes = Factors.new(take span.frame, groups.qualities).modes()
   modes = Frozen.of(spread(groups, group_modes))
-  summary = if span.is_clear {
+  summary = if span.is_clear and span.basis is none {
     Summary.new(features_of(items, leaders), feature_count(items), groups, group_modes, modes)
   } else {
     none
   }
+
+  var label_groups = List<Int?>.filled(items.size, none)
+  for group, at in leaders { label_groups[twin_labels[at]] = group }
 
   Pool {
     items,
@@ -160,6 +168,8 @@ pub fn Pool.new(take items: List<Item>, required: [Int] = [], banned: [Int] = []
     modes,
     spanning,
     summary,
+    basis: take span.basis,
+    label_groups,
   }
 }
 
@@ -234,6 +244,7 @@ fn span_of(items: [Item], fixed: [Int], others: [Int]) -> Span {
   claim result.frame.rows.size == others.size and result.frame.width <= feature_count(items)
   claim every row in result.fixed_pivots { 0 <= row < fixed.size }
   claim every row in result.spanning { 0 <= row < others.size }
+  claim if result.basis is some(made) { made.width == feature_count(items) }
 
   Span.new(features_of(items, fixed), features_of(items, others), feature_count(items))
 }

@@ -18,6 +18,14 @@ const flattened_noise = 1e-12
 // this fraction of the row's latest coordinate. It's over twice `row_error / tolerance`.
 const sharp_drop = 1e-4
 
+pub type Mirror { pub readonly normal: List<F64>, factor: F64 }
+
+pub fn Mirror.reflect(self, edit vector: [F64]) {
+  proved require vector.size == @normal.size
+
+  add_scaled(edit vector, @factor * math.dot(vector, @normal), @normal)
+}
+
 // The first `rank` entries of a row are its coordinates along the directions found so far. The rest
 // are the part that those directions don't reach, and `leftovers` has that part's length.
 pub type Frame {
@@ -26,9 +34,10 @@ pub type Frame {
   pub readonly is_doubtful: List<Bool>,  // A row's leftover may be nothing but rounding error.
   pub readonly width: Size,
   pub readonly rank: Size,
-  noise: F64,                   // A leftover this small is set to zero.
-  errors: List<F64>,            // A guess at the rounding error in each leftover.
-  pivot_rows: List<List<F64>>,  // The coordinates of the row that each direction came from.
+  pub readonly mirrors: List<Mirror>,  // One for each direction.
+  noise: F64,                          // A leftover this small is set to zero.
+  errors: List<F64>,                   // A guess at the rounding error in each leftover.
+  pivot_rows: List<List<F64>>,         // The coordinates of the row that each direction came from.
 }
   claim @leftovers.size == @rows.size
     and @is_doubtful.size == @rows.size
@@ -36,6 +45,8 @@ pub type Frame {
   claim every row in @rows { row.size == @width }
   claim @rank <= @width and @pivot_rows.size == @rank
   claim every at, pivot_row in @pivot_rows { pivot_row.size == at + 1 }
+  claim @mirrors.size == @rank
+    and every at, mirror in @mirrors { mirror.normal.size == @width - at }
   // Rounding never leaves a leftover once the directions have run out.
   claim @rank < @width or every leftover in @leftovers { leftover == 0.0 }
 
@@ -48,7 +59,7 @@ pub fn Frame.new(take rows: List<List<F64>>, width: Size, noise: F64 = row_error
   leftovers = rows.map(row => length(row))
   is_doubtful = List.filled(rows.size, false)
   errors = List.filled(rows.size, 0.0)
-  Frame { rows, leftovers, is_doubtful, width, rank: 0, noise, errors, pivot_rows: [] }
+  Frame { rows, leftovers, is_doubtful, width, rank: 0, mirrors: [], noise, errors, pivot_rows: [] }
 }
 
 // Makes one row's leftover the next direction, by reflecting all the rows so that it lies along the
@@ -57,9 +68,10 @@ pub fn Frame.add_direction(edit self, pivot: Int) {
   require 0 <= pivot < @leftovers.size, @leftovers[pivot] != 0.0
   claim @rank == old @rank + 1 and @rows.size == old @rows.size
 
-  var mirror = copy @rows[pivot][@rank..]
-  mirror[0] += @leftovers[pivot].copysign(mirror[0])
-  factor = -2.0 / math.dot(mirror, mirror)
+  var normal = copy @rows[pivot][@rank..]
+  normal[0] += @leftovers[pivot].copysign(normal[0])
+  factor = -2.0 / math.dot(normal, normal)
+  mirror = Mirror { normal, factor }
 
   // If the pivot is a near twin of an earlier one, both their errors tilt the new direction.
   tilt = 2.0 * row_error / @leftovers[pivot]
@@ -67,7 +79,7 @@ pub fn Frame.add_direction(edit self, pivot: Int) {
   for at in 0..@rows.size {
     if @leftovers[at] == 0.0 { continue }
     edit rest = @rows[at][@rank..]
-    add_scaled(edit rest, factor * math.dot(rest, mirror), mirror)
+    mirror.reflect(edit rest)
     @leftovers[at] = length(rest[1..])
     @errors[at] += tilt * rest[0].abs()
     if at == pivot or @leftovers[at] <= @noise {
@@ -80,6 +92,7 @@ pub fn Frame.add_direction(edit self, pivot: Int) {
   }
 
   @rank += 1
+  @mirrors.push(mirror)
   @pivot_rows.push(@rows[pivot][..@rank])
 
   // Only these rows get the slow test. It corrects the guess, so one that passes is seldom tested
@@ -148,6 +161,12 @@ pub fn Frame.least_pivot(self) -> F64 {
 
 // Whether every row is so far inside the tolerance that other pivots would give the same rank.
 pub fn Frame.is_clear(self) -> Bool { @leftovers.all(leftover => leftover <= tolerance / 100.0) }
+
+// Whether every pivot was so far outside the tolerance that other rounding would keep it there.
+pub fn Frame.is_firm(self) -> Bool { @least_pivot() >= tolerance * 100.0 }
+
+// Whether the directions reach all of every row, but for rounding.
+pub fn Frame.spans_all(self) -> Bool { @leftovers.all(leftover => leftover <= row_error) }
 
 pub fn Frame.remove_first(edit self, count: Size) {
   require count <= @rows.size

@@ -2,6 +2,7 @@
 // qualities, so those can't change the largest size.
 
 import ./algebra
+import ./basis { Basis }
 import ./frame { Frame, tolerance }
 
 pub data Span {
@@ -9,6 +10,8 @@ pub data Span {
   fixed_pivots: List<Int>,  // The fixed rows that those directions came from.
   spanning: List<Int>,      // Some of the other rows, which add every direction that they all do.
   is_clear: Bool,           // The count of directions is nowhere near depending on the tolerance.
+  is_firm: Bool,            // Nor was any direction near to falling within it.
+  basis: Basis?,            // The other rows, if they can be made much shorter.
 } where frame.rank == fixed_pivots.size
 
 pub fn Span.new(fixed: [[F64]], others: [[F64]], width: Size) -> Span {
@@ -16,16 +19,18 @@ pub fn Span.new(fixed: [[F64]], others: [[F64]], width: Size) -> Span {
   claim result.frame.rows.size == others.size and result.frame.width <= width
   claim every row in result.fixed_pivots { 0 <= row < fixed.size }
   claim every row in result.spanning { 0 <= row < others.size }
+  claim if result.basis is some(made) { made.width == width }
 
   var whole = frame_of(fixed + others, width)
   pivots = whole.span_first(whole.rows.size)
   spanning = pivots.filter(row => row >= fixed.size).map(row => row - fixed.size)
 
-  is_clear = whole.is_clear()
+  (is_clear, is_firm) = (whole.is_clear(), whole.is_firm())
+  basis = if is_firm { Basis.new(whole, fixed.size) } else { none }
   var frame = whole.flattened()
   fixed_pivots = frame.span_first(fixed.size)
   frame.remove_first(fixed.size)
-  Span { frame, fixed_pivots, spanning, is_clear }
+  Span { frame, fixed_pivots, spanning, is_clear, is_firm, basis }
 }
 
 // How many directions the other rows add.

@@ -8,7 +8,7 @@ import ./model { Request, Whole }
 import ./near_twins
 
 // Returns items of any of the kinds that pools are tested with. Half get new qualities, which are
-// about as far apart as a pool's summary can take.
+// about as far apart as a pool's summary can take. Some get far more features than there are items.
 pub fn any_items(edit rng: random.Rng) -> List<Whole> {
   var wholes = match rng.below(4) {
     0 => near_twins.near_twins(edit rng)
@@ -19,6 +19,13 @@ pub fn any_items(edit rng: random.Rng) -> List<Whole> {
   if rng.chance(0.5) {
     spread = rng.between(0, 7)
     for edit whole in wholes { whole.quality = 10.0.pow(F64(spread) * rng.float()) }
+  }
+
+  // Repeating the features changes no angle.
+  if rng.chance(0.3) {
+    for edit whole in wholes {
+      whole.features = [1, -1, 0, 2].flat_map(factor => whole.features.map(n => factor * n))
+    }
   }
 
   wholes
