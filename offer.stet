@@ -35,11 +35,12 @@ spec fn Rows.fit(self, pool: Pool, candidate_count: Int) -> Bool {
 }
 
 // Enough of the work of finding a kernel's modes to know how many there are.
-type Work = factored(Factors) | done(Frozen<List<Mode>>)
+type Work = factored(Factors) | multiplied(Gram) | done(Frozen<List<Mode>>)
 
 fn Work.mode_count(self) -> Int {
   match self {
     :factored(factors) => factors.mode_count()
+    :multiplied(gram) => gram.size()
     :done(modes) => modes.value.size
   }
 }
@@ -47,6 +48,7 @@ fn Work.mode_count(self) -> Int {
 spec fn Work.has_rows(self, count: Int) -> Bool {
   match self {
     :factored(factors) => factors.row_count == count
+    :multiplied(gram) => gram.size() == count
     :done(modes) => every mode in modes.value { mode.shape.size == count }
   }
 }
@@ -54,19 +56,28 @@ spec fn Work.has_rows(self, count: Int) -> Bool {
 type Plan { rows: Rows, work: Work }
   claim @work.has_rows(@rows.count())
 
-type Kernel { rows: Rows, modes: Frozen<List<Mode>>, pushing: List<Int> }
+type Kernel {
+  rows: Rows,
+  modes: Frozen<List<Mode>>,
+  turn: Turn?,  // It has yet to be applied to the modes' shapes.
+  pushing: List<Int>,
+}
+  claim if @turn is some(turn) { turn.size == @rows.count() }
   claim every mode in @modes.value { mode.shape.size == @rows.count() }
 
 fn Plan.finished(take self, pushing: [Int]) -> Kernel {
   claim identical(result.rows, old @rows) and result.modes.value.size == (old @work).mode_count()
   claim result.pushing == pushing
 
-  modes = match take @work {
-    :factored(factors) => Frozen.of(factors.modes())
-    :done(known) => known
+  Plan { rows, work } = take self
+  match take work {
+    :factored(factors) => Kernel { rows, modes: Frozen.of(factors.modes()), turn: none, pushing }
+    :multiplied(gram) => {
+      (modes, turn) = gram.modes()
+      Kernel { rows, modes: Frozen.of(modes), turn, pushing }
+    }
+    :done(modes) => Kernel { rows, modes, turn: none, pushing }
   }
-
-  Kernel { rows: take @rows, modes, pushing }
 }
 
 // Offers all that the pool does, beside its own required items.
@@ -108,6 +119,8 @@ fn Offer.new(pool: Pool, required: [Int], is_shut_out: [Bool]) -> Offer fails Po
     }
   }
 
+  if Offer.from_gram(pool, required, candidates) is some(offer) { return offer }
+
   (groups, leaders) = grouped(pool.items, pool.twin_labels, candidates)
   var span = pool.span(required, leaders)
 
@@ -125,6 +138,58 @@ fn Offer.new(pool: Pool, required: [Int], is_shut_out: [Bool]) -> Offer fails Po
     spanning,
     unpushed: Plan { rows: :grouped(groups), work: :factored(factors) },
   }
+}
+
+// Returns none if the pool's dot products can't say, or if a required item adds no direction.
+fn Offer.from_gram(pool: Pool, required: [Int], open: [Int]) -> Offer? {
+  from pool
+  proved require all_exist(pool.items, required), all_exist(pool.items, open)
+  claim if result is some(offer) {
+    identical(offer.pool, pool)
+      and required.size + offer.room() <= feature_count(pool.items)
+      and every at in offer.candidates { open.has(at) }
+  }
+
+  gram = try pool.gram
+  if pool.required.size + (try pool.gram_rows(required)).size < required.size { return none }
+
+  candidates = open.filter(at => pool.group_of(at) is some(row) and gram.has_volume(row))
+  (groups, leaders) = grouped(pool.items, pool.twin_labels, candidates)
+  if required.size + leaders.size > feature_count(pool.items) { return none }
+  unpushed = try pool.gram_plan(required, groups, leaders)
+  Offer { pool, candidates, spanning: leaders, unpushed }
+}
+
+fn Pool.gram_plan(self, fixed: [Int], groups: Groups, leaders: [Int]) -> Plan? {
+  proved require all_exist(@items, fixed), all_exist(@items, leaders)
+  claim if result is some(plan) {
+    identical(plan.rows, :grouped(groups)) and plan.work.mode_count() == groups.first_rows.size
+  }
+
+  gram = try @gram
+  open = try @gram_rows(leaders)
+  if open.size != groups.first_rows.size { return none }
+  left = try gram.narrowed(try @gram_rows(fixed), open, groups.qualities)
+  Plan { rows: :grouped(groups), work: :multiplied(left) }
+}
+
+// Returns these items' rows, without repeats, and leaving out items that add nothing to the pool's
+// required ones. Returns none if another has no row, as when the pool bans it.
+fn Pool.gram_rows(self, positions: [Int]) -> List<Int>? {
+  proved require all_exist(@items, positions)
+  claim if result is some(rows) {
+    @gram is some(gram) and every row in rows { gram.has_volume(row) }
+  }
+
+  gram = try @gram
+  var rows = List<Int>()
+  for at in positions {
+    if @required.has(at) { continue }
+    row = try @group_of(at)
+    if gram.has_volume(row) { _ = rows.push_unique(row) }
+  }
+
+  rows
 }
 
 // Returns what's left on offer when these items are always fixed, or none if the summary can't say.
@@ -229,6 +294,8 @@ fn Offer.plan(self, fixed: [Int]) -> Plan {
   }
 
   (groups, leaders) = grouped(@pool.items, @pool.twin_labels, @candidates)
+  if @pool.gram_plan(fixed, groups, leaders) is some(plan) { return plan }
+
   span = @pool.span(fixed, leaders)
   factors = Factors.new(take span.frame, groups.qualities)
   Plan { rows: :grouped(groups), work: :factored(factors) }
@@ -269,13 +336,14 @@ fn Offer.kernel_for(self, count: Int, required: [Int], entries: [Int]) -> Kernel
 }
 
 // Returns some of a kernel's modes, with an entry for each candidate.
-fn Offer.spread(self, rows: Rows, modes: [Mode]) -> List<Mode> {
-  proved require rows.fit(@pool, @candidates.size)
-  proved require every mode in modes { mode.shape.size == rows.count() }
+fn Offer.spread(self, kernel: Kernel, modes: [Mode]) -> List<Mode> {
+  proved require kernel.rows.fit(@pool, @candidates.size)
+  proved require every mode in modes { mode.shape.size == kernel.rows.count() }
   claim result.size == modes.size and every mode in result { mode.shape.size == @candidates.size }
 
-  match rows {
+  match kernel.rows {
     :summarized(remainder) => remainder.spread(modes)
+    :grouped(groups) if kernel.turn is some(turn) => spread(groups, turned(modes, turn))
     :grouped(groups) => spread(groups, modes)
     :whole_pool(_) => modes.list()
   }

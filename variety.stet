@@ -12,12 +12,14 @@ part offer, swap, visit
 
 import random
 import ./numerics/basis { Basis }
+import ./numerics/gram { Gram, turned }
 import ./numerics/mixture
 import ./numerics/multiples { Multiples }
 import ./numerics/projection { Projection, no_row_is_left }
 import ./numerics/span { Span, distances, find_mix }
 import ./numerics/spectrum { Factors, Mode, rotations_did_not_converge }
 import ./numerics/summary { Remainder, Summary }
+import ./numerics/symmetric { Turn }
 import ./numerics/twins { Groups }
 
 // An item spans no volume, and so is never chosen, if its quality is 0 or its features are all 0.
@@ -84,6 +86,7 @@ pub type Pool {
   spanning: List<Int>,       // A few candidates that add every direction that they all do.
   summary: Summary?,         // Visits are quick if there is one.
   basis: Basis?,             // It has a row for each group of twins among the candidates.
+  gram: Gram?,               // So does this.
   label_groups: List<Int?>,  // Each twin label's group, if it has one.
 }
   claim is_allowed(@items, @banned, @required)
@@ -147,9 +150,11 @@ pub fn Pool.new(take items: List<Item>, required: [Int] = [], banned: [Int] = []
   span = span_of(items, kept, leaders)
   check_spanned(span, kept)
   spanning = span.spanning.map(row => leaders[row])
+  is_independent = span.is_independent()
   group_modes = Factors.new(take span.frame, groups.qualities).modes()
   modes = Frozen.of(spread(groups, group_modes))
-  summary = if span.is_clear and span.basis is none {
+  gram = if is_independent { Gram.new(group_modes, groups.qualities) } else { none }
+  summary = if span.is_clear and span.basis is none and gram is none {
     Summary.new(features_of(items, leaders), feature_count(items), groups, group_modes, modes)
   } else {
     none
@@ -169,6 +174,7 @@ pub fn Pool.new(take items: List<Item>, required: [Int] = [], banned: [Int] = []
     spanning,
     summary,
     basis: take span.basis,
+    gram,
     label_groups,
   }
 }

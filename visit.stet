@@ -143,7 +143,7 @@ pub fn Visit.chances(self, size: Int? = none) -> List<F64> fails SizeError {
 
   count = pick_count(size, @required.size, @largest_size())
   kernel = @kernel_for(count)
-  modes = @offer.spread(kernel.rows, kernel.modes.value)
+  modes = @offer.spread(kernel, kernel.modes.value)
   item_chances(@offer.pool.items.size, @required, @offer.candidates, modes, count)
 }
 
@@ -226,7 +226,7 @@ fn Visit.subset_for(self, count: Int?, numbers: [F64]) -> List<Int> {
   kernel = @kernel_for(count)
   chosen =
     mixture.choose(kernel.modes.value, count, numbers).map(index => kernel.modes.value[index])
-  modes = @offer.spread(kernel.rows, chosen)
+  modes = @offer.spread(kernel, chosen)
   projection =
     Projection.new(modes, List.filled_by(modes.size, index => index), @offer.candidates.size)
   picks = numbers[@offer.room()..][..chosen.size]

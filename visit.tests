@@ -5,9 +5,10 @@ import ./tests/cases { expect_near }
 // Returns the chances that a new pool gives, with the pushing items required and then left out.
 fn chances_from_new_pool(visit: Visit, size: Int) -> List<F64> {
   items = visit.offer.pool.items
-  pushing = visit.seen.last_items(visit.recent)
-  banned = (visit.banned + visit.seen).filter(at => not pushing.has(at))
-  var chances = Pool.new(items, visit.required + pushing, banned).chances(size + pushing.size)
+  pushing = visit.seen.last_items(visit.recent).filter(at => not visit.required.has(at))
+  fixed = visit.required + pushing
+  banned = (visit.banned + visit.seen).filter(at => not fixed.has(at))
+  var chances = Pool.new(items, fixed, banned).chances(size + pushing.size)
   for at in pushing { chances[at] = 0.0 }
   chances
 }
@@ -17,7 +18,7 @@ fn expect_quick_and_exact_pages(pool: Pool, banned: [Int], edit rng: random.Rng)
   for _ in 0..5 {
     visit = Visit.new(pool, [], banned, seen, recent: 3)
     page = visit.draw(edit rng, size: 3)
-    swapping = visit.after_dismissing(page, page[0])
+    swapping = visit.after_dismissing(page, page[2])
     expect visit.is_quick() and swapping.is_quick()
     expect_near(visit.chances(size: 3), chances_from_new_pool(visit, 3), 1e-11)
     expect_near(swapping.chances(size: 3), chances_from_new_pool(swapping, 3), 1e-11)
@@ -65,4 +66,18 @@ test "paging stays quick and exact if some features dwarf the rest" (seed: Int) 
   })
 
   expect_quick_and_exact_pages(Pool.new(items), [], edit rng)
+}
+
+test "paging stays quick and exact with more features than items" (seed: Int) {
+  var rng = random.new(seed)
+  width = rng.between(50, 100)
+  var products = List.filled_by(30, _ => List.filled_by(width, _ => rng.normal()))
+  products[0].fill(0.0)
+  items = List.filled_by(rng.between(30, 40), at => Item {
+    quality: 1.0 + rng.float(),
+    features: products[at % 30],
+  })
+
+  pool = Pool.new(items, required: if rng.chance(0.5) { [1] } else { [] }, banned: [2])
+  expect_quick_and_exact_pages(pool, List.filled_by(items.size - 30, at => 30 + at), edit rng)
 }

@@ -36,6 +36,14 @@ pub fn Span.new(fixed: [[F64]], others: [[F64]], width: Size) -> Span {
 // How many directions the other rows add.
 pub fn Span.added(self) -> Int { @frame.width - @frame.rank }
 
+// Whether each other row adds a direction, unless it's in the fixed rows' span. Those must be far
+// enough apart not to magnify rounding errors much.
+pub fn Span.is_independent(self) -> Bool {
+  @is_clear
+    and @frame.least_pivot() >= 1e-3
+    and @frame.leftovers.count(leftover => leftover > 0.0) == @added()
+}
+
 // Returns the first of the others that's a mix of the fixed rows and the others before it.
 pub fn find_mix(fixed: [[F64]], others: [[F64]], width: Size) -> Int? {
   proved require every row in fixed + others { row.size == width }
