@@ -11,6 +11,15 @@ pub simd fn add_scaled(edit vector: [F64], factor: F64, other: [F64]) {
   for at in 0..vector.size { vector[at] += factor * other[at] }
 }
 
+// Gives the same answer as two calls of `add_scaled`, in one pass.
+simd fn add_two_scaled(edit vector: [F64], a_factor: F64, a: [F64], b_factor: F64, b: [F64]) {
+  require vector.size == a.size, vector.size == b.size
+
+  for at in 0..vector.size {
+    vector[at] = vector[at] + a_factor * a[at] + b_factor * b[at]
+  }
+}
+
 pub simd fn divide(edit vector: [F64], divisor: F64) {
   for edit entry in vector { entry /= divisor }
 }
@@ -20,7 +29,10 @@ pub fn unit(vector: [F64]) -> List<F64> {
   claim result.size == vector.size
 
   var scaled = copy vector, largest = 0.0
-  for entry in vector { largest = max(largest, entry.abs()) }
+  for entry in vector {
+    if entry.abs() > largest { largest = entry.abs() }
+  }
+
   if largest > 0.0 {
     // This comes first, or the squares in the length could overflow or vanish.
     divide(edit scaled, largest)
@@ -72,7 +84,14 @@ pub fn combine_all(vectors: [[F64]], factor_lists: [List<F64>], size: Size) -> L
     end = min(start + 512, size)
     for index, factors in factor_lists {
       edit total = totals[index][start..end]
-      for at, vector in vectors { add_scaled(edit total, factors[at], vector[start..end]) }
+      for at in 1..vectors.size by 2 {
+        (a, b) = (vectors[at - 1][start..end], vectors[at][start..end])
+        add_two_scaled(edit total, factors[at - 1], a, factors[at], b)
+      }
+
+      if vectors.size % 2 == 1 {
+        add_scaled(edit total, factors[vectors.size - 1], vectors[vectors.size - 1][start..end])
+      }
     }
   }
 

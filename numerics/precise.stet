@@ -27,6 +27,10 @@ pub fn Precise.minus(self, other: Precise) -> Precise {
   Precise { coarse: @coarse - other.coarse, fine: @fine - other.fine }
 }
 
+fn Precise.times(self, other: Precise) -> Precise {
+  Precise { coarse: @coarse * other.coarse, fine: @coarse * other.fine + @fine * other.value() }
+}
+
 pub fn Precise.over(self, divisor: Precise) -> Precise {
   coarse = Precise.new(@value() / divisor.value()).coarse
   rest = (@coarse - coarse * divisor.coarse) + (@fine - coarse * divisor.fine)
@@ -76,9 +80,17 @@ pub fn Vector.push(edit self, entry: Precise) {
 pub simd fn Vector.dot(self, other: Vector) -> Precise {
   proved require @size() <= other.size()
 
-  (coarse, fine) = (other.coarse[..@size()], other.fine[..@size()])
-  Precise {
-    coarse: math.dot(@coarse, coarse),
-    fine: math.dot(@coarse, fine) + math.dot(@fine, coarse) + math.dot(@fine, fine),
+  // Four sums run side by side, so that they fill the processor's vectors.
+  var coarse = [0.0; 4], fine = [0.0; 4]
+  for block in 0..@size() / 4 {
+    for lane in 0..4 {
+      product = @at(4 * block + lane).times(other.at(4 * block + lane))
+      coarse[lane] += product.coarse
+      fine[lane] += product.fine
+    }
   }
+
+  var total = Precise { coarse: coarse.sum(), fine: fine.sum() }
+  for index in @size() / 4 * 4..@size() { total = total.plus(@at(index).times(other.at(index))) }
+  total
 }

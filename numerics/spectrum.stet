@@ -7,7 +7,7 @@
 // relative accuracy", 1999).
 
 import math
-import ./algebra { combine, divide, length, remove_parts }
+import ./algebra { combine_all, divide, length, remove_parts }
 import ./frame { Frame }
 import ./twins { Quality }
 
@@ -52,11 +52,17 @@ pub fn Factors.modes(take self) -> List<Mode> {
 
   Factors { columns, row_count } = take self
   (basis, small) = shorten(columns)
-  perpendicular(small).map(column => {
-    size = length(column.entries)
-    shape = combine(basis, column.entries.map(entry => entry / size), row_count)
-    Mode { log_strength: 2.0 * (column.log_scale + size.ln()), shape }
-  })
+  rotated = perpendicular(small)
+  sizes = rotated.map(column => length(column.entries))
+  mixes = List.filled_by(rotated.size, at => rotated[at].entries.map(entry => entry / sizes[at]))
+  var shapes = combine_all(basis.map(direction => direction[..]), mixes, row_count)
+
+  var modes = List<Mode>()
+  for at, shape in take shapes {
+    modes.push(Mode { log_strength: 2.0 * (rotated[at].log_scale + sizes[at].ln()), shape })
+  }
+
+  modes
 }
 
 // Takes each direction from the row whose leftover times its quality is longest, and scales the
@@ -164,7 +170,7 @@ simd fn rotate(edit a: Column, edit b: Column, a_square: F64, b_square: F64, ove
   ratio = (b.log_scale - a.log_scale).exp()
   gap = (ratio * ratio * b_square - a_square) / (2.0 * overlap)
   slope = 1.0 / (gap + gap.hypot(ratio).copysign(gap))
-  cosine = 1.0 / (slope * ratio).hypot(1.0)
+  cosine = 1.0 / (1.0 + (slope * ratio).powi(2)).sqrt()  // The tangent is at most 1.
   into_a = cosine * slope * ratio * ratio
   into_b = cosine * slope
   for at in 0..a.entries.size {
