@@ -155,6 +155,8 @@ fn Offer.from_gram(pool: Pool, required: [Int], open: [Int]) -> Offer? {
 
   candidates = open.filter(at => pool.group_of(at) is some(row) and gram.has_volume(row))
   (groups, leaders) = grouped(pool.items, pool.twin_labels, candidates)
+
+  // Only rounding could break this rule, but it isn't left to the arithmetic.
   if required.size + leaders.size > feature_count(pool.items) { return none }
   unpushed = try pool.gram_plan(required, groups, leaders)
   Offer { pool, candidates, spanning: leaders, unpushed }

@@ -471,7 +471,7 @@ fn picked(
   // Each pass rules out a row, so there are always enough passes.
   for ruled_out in 0..candidates.size + 1 {
     invariant subset.size == required.size + picks and picks <= numbers.size
-    invariant is_allowed(items, [], subset)
+    invariant is_allowed(items, [], subset) and subset[..required.size] == required
     invariant projection.rows_left() <= candidates.size - ruled_out
 
     if picks == numbers.size { break }
@@ -493,7 +493,11 @@ fn picked(
 
   // Each pass leaves the subset with one more direction.
   for _ in numbers {
-    invariant subset.size == required.size + numbers.size and is_allowed(items, [], subset)
+    invariant subset.size == required.size + numbers.size
+    invariant is_allowed(items, [], subset) and subset[..required.size] == required
+    invariant every at in subset {
+      required.has(at) or (candidates.has(at) and is_new(items, seen, at))
+    }
 
     (place, at) = repair(items, required + pushing, subset[required.size..], candidates) else break
     if not (can_join(items, subset, at) and can_join(items, seen, at)) { break }

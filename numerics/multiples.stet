@@ -16,9 +16,10 @@ const most_distance = 5e-13
 type Entry { label: Int, key: F64, direction: List<F64> }
 
 // It keeps just the rows whose keys are close to another's, in order of key. Most pools have none.
-pub type Multiples { entries: List<Entry>, pub readonly row_count: Size }
-  claim every entry in @entries { 0 <= entry.label < @row_count }
-  claim every entry in @entries { entry.direction.size == @entries[0].direction.size }
+pub type Multiples { entries: List<Entry>, width: Size, pub readonly row_count: Size }
+  claim every entry in @entries {
+    0 <= entry.label < @row_count and entry.direction.size == @width
+  }
 
 // Each row's label is the position of the first row that's an exact multiple of it.
 pub fn Multiples.new(rows: [[F64]], width: Size, labels: [Int]) -> Multiples {
@@ -30,9 +31,11 @@ pub fn Multiples.new(rows: [[F64]], width: Size, labels: [Int]) -> Multiples {
   axis = algebra.unit(List.filled_by(width, _ => (1.0 + rng.float()).copysign(rng.float() - 0.5)))
 
   var keys = List<(F64, Int)>()
-  for row, label in labels {
-    if label != row or rows[row].all(feature => feature == 0.0) { continue }
-    keys.push((careful_dot(direction_of(rows[row]), axis).abs(), label))
+  for at, row in rows {
+    invariant every pair in keys { 0 <= pair.1 < rows.size }
+
+    if labels[at] != at or row.all(feature => feature == 0.0) { continue }
+    keys.push((careful_dot(direction_of(row), axis).abs(), at))
   }
 
   keys.sort_by(((key, _)) => key)
@@ -44,7 +47,7 @@ pub fn Multiples.new(rows: [[F64]], width: Size, labels: [Int]) -> Multiples {
     }
   }
 
-  Multiples { entries, row_count: rows.size }
+  Multiples { entries, width, row_count: rows.size }
 }
 
 // Given a flag for each label, also flags the multiples of those that are flagged.

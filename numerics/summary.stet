@@ -51,9 +51,8 @@ fn Shapes.overlaps(self, parts: [(Int, F64)]) -> List<List<Precise>> {
 
   var totals = List.filled_by(@modes.value.size, index => List.filled(index + 1, Precise.new(0.0)))
   for start in 0..parts.size by stretch_size {
-    stretch = parts[start..min(start + stretch_size, parts.size)]
-    vectors =
-      @modes.value.map(mode => Vector.new(stretch.map(((group, part)) => part * mode.shape[group])))
+    end = min(start + stretch_size, parts.size)
+    vectors = @modes.value.map(mode => entries_of(mode.shape, parts[start..end]))
     for index, vector in vectors {
       for earlier in 0..index + 1 {
         totals[index][earlier] = totals[index][earlier].plus(vector.dot(vectors[earlier]))
@@ -62,6 +61,13 @@ fn Shapes.overlaps(self, parts: [(Int, F64)]) -> List<List<Precise>> {
   }
 
   totals
+}
+
+fn entries_of(shape: [F64], parts: [(Int, F64)]) -> Vector {
+  proved require every part in parts { 0 <= part.0 < shape.size }
+  claim result.size() == parts.size
+
+  Vector.new(parts.map(((group, part)) => part * shape[group]))
 }
 
 pub type Summary {

@@ -119,7 +119,7 @@ pub simd fn Turn.apply(self, vectors: [[F64]]) -> List<List<F64>> {
 
   // With the vectors as columns, each step works on all of them at once.
   count = vectors.size
-  var rows = List.filled_by(@size, at => vectors.map(vector => vector[at]))
+  var rows = transposed(vectors, @size)
   for rotation in reverse @rotations {
     Rotation { first, cosine, sine } = rotation
     rows.edit_two(first, first + 1, (edit a, edit b) => {
@@ -136,5 +136,12 @@ pub simd fn Turn.apply(self, vectors: [[F64]]) -> List<List<F64>> {
     for at, entry in mirror { add_scaled(edit rows[at], -2.0 * entry, parts) }
   }
 
-  List.filled_by(count, column => rows.map(row => row[column]))
+  transposed(rows.map(row => row[..]), count)
+}
+
+fn transposed(rows: [[F64]], width: Size) -> List<List<F64>> {
+  proved require every row in rows { row.size == width }
+  claim result.size == width and every column in result { column.size == rows.size }
+
+  List.filled_by(width, column => List.filled_by(rows.size, row => rows[row][column]))
 }
