@@ -13,7 +13,8 @@ const reach = 3e-15
 const most_distance = 5e-13
 
 // The key is the length of the row's direction along a fixed axis, so close rows have close keys.
-type Entry { label: Int, key: F64, direction: List<F64> }
+// A second axis rules out most of the rows whose keys are only close by chance.
+type Entry { label: Int, key: F64, second_key: F64, direction: List<F64> }
 
 // It keeps just the rows whose keys are close to another's, in order of key. Most pools have none.
 pub type Multiples { entries: List<Entry>, width: Size, pub readonly row_count: Size }
@@ -26,10 +27,7 @@ pub fn Multiples.new(rows: [[F64]], width: Size, labels: [Int]) -> Multiples {
   proved require labels.size == rows.size, every row in rows { row.size == width }
   claim result.row_count == rows.size
 
-  // The axis has no pattern that real features could share.
-  var rng = random.new(1)
-  axis = algebra.unit(List.filled_by(width, _ => (1.0 + rng.float()).copysign(rng.float() - 0.5)))
-
+  (axis, second_axis) = (any_axis(width, seed: 1), any_axis(width, seed: 2))
   var keys = List<(F64, Int)>()
   for at, row in rows {
     invariant every pair in keys { 0 <= pair.1 < rows.size }
@@ -43,11 +41,21 @@ pub fn Multiples.new(rows: [[F64]], width: Size, labels: [Int]) -> Multiples {
   for at, (key, label) in keys {
     if (at > 0 and key - keys[at - 1].0 <= reach)
         or (at + 1 < keys.size and keys[at + 1].0 - key <= reach) {
-      entries.push(Entry { label, key, direction: direction_of(rows[label]) })
+      direction = direction_of(rows[label])
+      second_key = careful_dot(direction, second_axis).abs()
+      entries.push(Entry { label, key, second_key, direction })
     }
   }
 
   Multiples { entries, width, row_count: rows.size }
+}
+
+// It has no pattern that real features could share, and no feature is left out of it.
+fn any_axis(width: Size, seed: Int) -> List<F64> {
+  claim result.size == width
+
+  var rng = random.new(seed)
+  algebra.unit(List.filled_by(width, _ => (1.0 + rng.float()).copysign(rng.float() - 0.5)))
 }
 
 // Given a flag for each label, also flags the multiples of those that are flagged.
@@ -62,7 +70,10 @@ pub fn Multiples.widen(self, edit is_flagged: [Bool]) {
     if is_flagged[entry.label] { continue }
     later = flagged[flagged.partition_point(other => entry.key - other.key > reach)..]
     close = later[..later.partition_point(other => other.key - entry.key <= reach)]
-    is_flagged[entry.label] = close.any(other => are_near(entry.direction, other.direction))
+    is_flagged[entry.label] = close.any(other => {
+      (entry.second_key - other.second_key).abs() <= reach
+        and are_near(entry.direction, other.direction)
+    })
   }
 }
 

@@ -59,7 +59,27 @@ fn is_swap_accepted(pool: Pool, staying: [Int], seen: [Int]) -> Bool {
   true
 }
 
+// The copies are from well within the limits for multiples to just outside them.
+fn check_noisy_copies() {
+  var rng = random.new(1)
+  original = List.filled_by(32, _ => rng.normal())
+  for noise in [1e-16, 1e-14, 1e-13, 1e-12] {
+    Log.line("copies with a noise of {noise}")
+    pool = Pool.new(List.filled_by(half, _ => Item {
+      quality: 1.0,
+      features: original.map(feature => feature + noise * rng.normal()),
+    }))
+
+    seen = List.filled_by(half / 2, at => at)
+    _ = tasks.isolated(
+      limits: tasks.Limits { cpu: :total(10s) },
+      () => Visit.new(pool, seen: seen).largest_size(),
+    )
+  }
+}
+
 fn main() {
+  check_noisy_copies()
   for features in Features.all {
     items =
       List.filled_by(2 * half, at => Item { quality: 1.0, features: features_of(features, at) })
