@@ -150,10 +150,10 @@ pub fn Pool.new(take items: List<Item>, required: [Int] = [], banned: [Int] = []
   span = span_of(items, kept, leaders)
   check_spanned(span, kept)
   spanning = span.spanning.map(row => leaders[row])
-  is_independent = span.is_independent()
+  independent_count = span.independent_count()
   group_modes = Factors.new(take span.frame, groups.qualities).modes()
   modes = Frozen.of(spread(groups, group_modes))
-  gram = if is_independent { Gram.new(group_modes, groups.qualities) } else { none }
+  gram = if independent_count == group_modes.size { Gram.new(group_modes, groups.qualities) } else { none }
   summary = if span.is_clear and span.basis is none and gram is none {
     Summary.new(features_of(items, leaders), feature_count(items), groups, group_modes, modes)
   } else {

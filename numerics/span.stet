@@ -36,12 +36,11 @@ pub fn Span.new(fixed: [[F64]], others: [[F64]], width: Size) -> Span {
 // How many directions the other rows add.
 pub fn Span.added(self) -> Int { @frame.width - @frame.rank }
 
-// Whether each other row adds a direction, unless it's in the fixed rows' span. Those must be far
-// enough apart not to magnify rounding errors much.
-pub fn Span.is_independent(self) -> Bool {
-  @is_clear
-    and @frame.least_pivot() >= 1e-3
-    and @frame.leftovers.count(leftover => leftover > 0.0) == @added()
+// Returns how many other rows are outside the fixed rows' span, if each of them adds a direction.
+// The fixed rows must be far enough apart not to magnify rounding errors much.
+pub fn Span.independent_count(self) -> Int? {
+  count = @frame.leftovers.count(leftover => leftover > 0.0)
+  if @is_clear and @frame.least_pivot() >= 1e-3 and count == @added() { count } else { none }
 }
 
 // Returns the first of the others that's a mix of the fixed rows and the others before it.

@@ -118,3 +118,15 @@ test "a visit may ban some of an item's twins and keep the others" {
     Pool.new(items, banned: banned).chances(size: 10),
   )
 }
+
+// In this order each item seems to add a direction, but by their qualities one doesn't.
+test "a visit matches a new pool when leaning items only seem to be independent" {
+  set_time_limit(120s)
+  var items = leaning_items(260, 0.125) + [cases.item(List.filled(261, 0.0))]
+  for at in 0..items.size { items[at].quality = 1.0 + 0.01 * F64(at) }
+  joined = Pool.new(items, banned: [261])
+  pool = Pool.new(items)
+  visit = Visit.new(pool, banned: [261])
+  expect visit.largest_size() == joined.largest_size()
+  expect_near(visit.chances(size: 10), joined.chances(size: 10))
+}
