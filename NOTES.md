@@ -20,6 +20,7 @@ push. Rules 1, 2, 3, 5 and 7 hold for a swap too, with the items that stay taken
 8. A visit never changes its pool or another visit, and a swap never changes its visit.
 9. A swap changes exactly one place on the page, and every other item stays where it was.
 10. The page that comes back from a swap doesn't have the dismissed item.
+11. A visit's and a swap's answers are as exact as README.md's table says, however quickly they come.
 
 ## Other rules
 - A feature vector's length doesn't count, and twice the quality is four times the weight.
@@ -49,7 +50,8 @@ push. Rules 1, 2, 3, 5 and 7 hold for a swap too, with the items that stay taken
 - The largest size is the one with nothing pushing. A `recent` that's longer than the seen list
   means all of it.
 - The joined lists have the pool's items first, which can decide the item that a refusal names.
-- The same numbers give the same subset from the same visit, but not the one that a new pool gives.
+- The same numbers give the same subset from the same visit, but not always the one that a new pool
+  gives.
 
 ### Swaps
 - A page that has an item twice is refused.

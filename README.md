@@ -200,31 +200,68 @@ proportion to the items times the features squared.
 Long lists cost more. With 100,000 items of 128 features, a visit and its draw take about 70 ms with
 a `recent` of 500, 0.2 s with 50,000 seen, and as long as a new pool if nearly every item pushes.
 
-A swap on a page of 10 takes no longer than `Visit.new` and its draw, at each size in the table.
+A swap on a page of 10 takes no longer than such a visit and its draw, at each size in the table.
 With 100,000 items of 128 features, it takes about half as long.
 
-### When a visit is slow
-A visit works from a small summary of its pool. Where the summary's rounding errors could show, it
-starts again from the items, and takes about as long as a new pool, or 1.5 times that with items
-pushing. Its answers are as exact either way. That happens when:
+These are for paging, with a new visit for each page of 10, the earlier pages seen and a `recent` of
+10. The first page's visit has no lists. Each article has about 1% of the words.
 
-- **Some direction is very weak,** at under 1e-5 of the pool's total quality, which is the root of
-  the sum of the squares. A few items may be a million times better than the rest, or the features'
-  scales may be that far apart. If it's true of the pool itself, every visit is slow. So is every
-  visit if items lie just off the others' span, as 32-bit features that are mixes of each other do.
-- **The visit removes nearly all of a direction,** over 99.9% of its weight. It may ban, require or
-  have seen the last item with some tag, or an item that far outweighs the rest.
+| Catalog | `Pool.new` | The first page | A later page | A swap |
+|-|-:|-:|-:|-:|
+| 100,000 items of 128 features, 100 of them 100 times as good | 8 s | 8 ms | 50 ms | 25 ms |
+| The same size, with qualities of 1/rank | 8 s | 8 ms | 60 ms | 25 ms |
+| The same size, with a year or a price as a feature | 8 s | 8 ms | 60 ms | 25 ms |
+| 1,000 articles, with a feature for each of 20,000 words | 16 s | under 1 ms | 0.2 s | 0.2 s |
+| 2,000 items of 1,536 features | 21 s | under 1 ms | 19 s | 19 s |
+
+### When a visit is slow
+A visit with no lists uses its pool's own weights, so it's never slow. Any other visit, and any
+swap, works out new ones. Its answers are as exact whichever way it does that.
+
+**Most pools keep a summary,** with a row for each direction. Working from it takes time in
+proportion to the cube of the number of features. That's quick if there are far more items than
+features, but **about as slow as a new pool if the two counts are close,** as in the last row above.
+
+Where the summary's rounding errors could show, a visit starts again from the items, and takes from
+half to about twice as long as a new pool. That happens when:
+
+- **Some direction is very weak,** at under about 1e-5 of the pool's total quality, which is the root
+  of the sum of the squares and includes items that the visit leaves out. A few items may be a
+  million times better than the rest, or a feature may be 100,000 times the size of the others. The
+  two multiply, so a year together with qualities of 1/rank is enough. If it's true of the pool
+  itself, every visit with a list is slow. So is every such visit if items lie just off the others'
+  span, as 32-bit features that are mixes of each other do.
+- **The visit removes all of a direction, or very nearly.** It may ban, require or have seen the
+  last item with some tag, or leave fewer items than the pool has directions. The limit is reached
+  when the factors by which the directions' weights fall add up to 1e8, so one direction can fall to
+  1e-8 of its weight, or a hundred to 1e-6.
 - **Required or pushing items are nearly mixes of each other,** but not exactly. The limit is a
-  distance of about 1e-7 in an even pool, and up to 1e-3 in one with weak directions.
-- **It's refused as `required_too_alike`,** unless the features are identical. That takes half as
-  long as a new pool, and names the same item.
+  distance of 1e-8 to 1e-6. It's up to 1e-3 in a pool with weak directions, if much of the quality
+  lies along those items' differences.
+- **It's refused as `required_too_alike`,** unless the features are identical. It names the same
+  item as a new pool would.
+
+**Two kinds of pool have no summary,** and use a shortcut instead. Here, twins count as one item,
+and items that the pool bans or that have a quality of 0 don't count.
+
+- **If each item has a direction of its own,** as the articles do, a visit's time grows with the
+  cube of the number of items, and the features hardly matter. Each draw or call of `chances` then
+  does part of that work again. It needs the weakest direction to have at least 1e-4 of the
+  strongest's weight, even after the visit bans some of an item's twins. The pool's required items
+  must be at least 1e-3 from each other's span, and no item that doesn't count may push or be
+  required by the visit.
+- **Failing that, with at least twice as many features as items,** a visit costs as much as starting
+  again with only as many features as items. That's about 4 s for the articles, if their qualities
+  are 1/rank or one is a scaled copy of another. It starts again from all the features if some items
+  are within about 1e-7 of the others' span without being in it, or to refuse a required item. With
+  fewer features than that, it always does.
 
 If items have to stop pushing for a size, each call with that size works its weights out again. In
-those cases, that can take as long as a new pool too.
+the slow cases, that can take as long as a new pool too, or a few times that.
 
-A swap is slow if its visit is, or if the last two cases are true of the items on its page. Having
-nearly all of a direction on the page only makes it slow if the page is of the largest size, or the
-dismissed item is a mix of those that stay.
+A swap is slow in the same cases, with the items on its page taken as required, even if its visit
+has no lists. But having nearly all of a direction on the page only makes it slow if the page is of
+the largest size, or the dismissed item is a mix of those that stay.
 
 ## What's proved
 Every call ends, and no index or integer in it is ever out of range. A pool's `chances` never
@@ -296,8 +333,9 @@ when each is scaled to a length of 1. For two items, that's about the angle betw
 | From 1e-4 down to 1.01e-9 | 1e-14 divided by the gap, so 1e-6 at a gap of 1e-8 | exact |
 | Less | no limit, but at the largest size they add up to it | right for some tolerance from 1e-10 to 1e-8 |
 
-Below that last gap, chances can be wholly wrong if near twins are required, pushing or far better
-than the rest, and a subset with no volume can be drawn. NOTES.md has examples.
+Below that last gap, chances can be far off even with equal qualities and no lists, and wholly wrong
+if near twins are required, pushing or far better than the rest. A subset with no volume can be drawn
+too. NOTES.md has examples.
 
 These are tested against that model too:
 - Subsets come up in proportion to their squared volumes, for gaps down to 1.01e-9.
@@ -320,6 +358,11 @@ each new item has the right chance.
 
 Those limits are for small pools. Larger ones are tested against the textbook formula, by counting
 draws, by drawing their largest size with random numbers at the ends of the range, and by checking
-that twins share one chance. A script checks that no long list of items or positions makes a call
-slow, and another that a visit takes at most a twentieth of the time of a pool of 100,000. A third
-checks that a swap takes at most twice as long as a visit and its draw.
+that twins share one chance. Generated catalogs are paged through, and compared with new pools.
+Multiples are tested on both sides of their limits. Scripts check that:
+- No long list of items or positions makes a call slow.
+- A visit takes at most a twentieth of the time of a pool of 100,000, and so do the first 20 pages
+  and their swaps in each such catalog above.
+- In the two catalogs with many features, so does the first page. The articles' second page and
+  swaps take at most half, as they do with twins, blanks, mixes and other oddities.
+- A swap takes at most twice as long as a visit with lists and its draw.

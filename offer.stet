@@ -12,8 +12,8 @@ type Offer {
   claim all_exist(@pool.items, @candidates) and all_exist(@pool.items, @spanning)
   claim @unpushed.rows.fit(@pool, @candidates.size)
 
-// What the arithmetic has a row for. The pool's summary is far quicker, but can't always be
-// trusted.
+// What the arithmetic has a row for. The pool's summary is far quicker than groups of twins, but
+// can't always be trusted. The pool's own modes have an entry for each of its candidates.
 type Rows = summarized(Remainder) | grouped(Groups) | whole_pool(Size)
 
 spec fn Rows.count(self) -> Int {

@@ -84,7 +84,7 @@ pub type Pool {
   candidates: List<Int>,   // The items that a draw may add. A mode has an entry for each.
   modes: Frozen<List<Mode>>,
   spanning: List<Int>,       // A few candidates that add every direction that they all do.
-  summary: Summary?,         // Visits are quick if there is one.
+  summary: Summary?,         // This and the next two are shortcuts for visits.
   basis: Basis?,             // It has a row for each group of twins among the candidates.
   gram: Gram?,               // So does this.
   label_groups: List<Int?>,  // Each twin label's group, if it has one.
@@ -153,7 +153,12 @@ pub fn Pool.new(take items: List<Item>, required: [Int] = [], banned: [Int] = []
   independent_count = span.independent_count()
   group_modes = Factors.new(take span.frame, groups.qualities).modes()
   modes = Frozen.of(spread(groups, group_modes))
-  gram = if independent_count == group_modes.size { Gram.new(group_modes, groups.qualities) } else { none }
+  gram = if independent_count == group_modes.size {
+    Gram.new(group_modes, groups.qualities)
+  } else {
+    none
+  }
+
   summary = if span.is_clear and span.basis is none and gram is none {
     Summary.new(features_of(items, leaders), feature_count(items), groups, group_modes, modes)
   } else {
