@@ -20,7 +20,8 @@ push. Rules 1, 2, 3, 5 and 7 hold for a swap too, with the items that stay taken
 8. A visit never changes its pool or another visit, and a swap never changes its visit.
 9. A swap changes exactly one place on the page, and every other item stays where it was.
 10. The page that comes back from a swap doesn't have the dismissed item.
-11. A visit's and a swap's answers are as exact as README.md's table says, however quickly they come.
+11. A visit's and a swap's answers are as exact as README.md's table says, however quickly they
+    come.
 
 ## Other rules
 - A feature vector's length doesn't count, and twice the quality is four times the weight.

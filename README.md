@@ -225,8 +225,8 @@ features, but **about as slow as a new pool if the two counts are close,** as in
 Where the summary's rounding errors could show, a visit starts again from the items, and takes from
 half to about twice as long as a new pool. That happens when:
 
-- **Some direction is very weak,** at under about 1e-5 of the pool's total quality, which is the root
-  of the sum of the squares and includes items that the visit leaves out. A few items may be a
+- **Some direction is very weak,** at under about 1e-5 of the pool's total quality, which is the
+  root of the sum of the squares and includes items that the visit leaves out. A few items may be a
   million times better than the rest, or a feature may be 100,000 times the size of the others. The
   two multiply, so a year together with qualities of 1/rank is enough. If it's true of the pool
   itself, every visit with a list is slow. So is every such visit if items lie just off the others'
@@ -334,8 +334,8 @@ when each is scaled to a length of 1. For two items, that's about the angle betw
 | Less | no limit, but at the largest size they add up to it | right for some tolerance from 1e-10 to 1e-8 |
 
 Below that last gap, chances can be far off even with equal qualities and no lists, and wholly wrong
-if near twins are required, pushing or far better than the rest. A subset with no volume can be drawn
-too. NOTES.md has examples.
+if near twins are required, pushing or far better than the rest. A subset with no volume can be
+drawn too. NOTES.md has examples.
 
 These are tested against that model too:
 - Subsets come up in proportion to their squared volumes, for gaps down to 1.01e-9.
