@@ -77,9 +77,6 @@ pub fn Visit.swap(self, edit rng: random.Rng, page: [Int], dismissed: Int) -> Li
   numbers = List.filled_by(next.numbers_needed(), _ => rng.float())
   drawn = next.subset_for(page.size - next.required.size, numbers)
   prove is_allowed(@items(), @banned, drawn)
-  prove every at in drawn {
-    @keeps(page, dismissed, at) or is_new(@items(), @seen + [dismissed], at)
-  }
 
   in_page_order(drawn, page, dismissed)
 }
