@@ -363,6 +363,7 @@ Multiples are tested on both sides of their limits. Scripts check that:
 - No long list of items or positions makes a call slow.
 - A visit takes at most a twentieth of the time of a pool of 100,000, and so do the first 20 pages
   and their swaps in each such catalog above.
-- In the two catalogs with many features, so does the first page. The articles' second page and
-  swaps take at most half, as they do with twins, blanks, mixes and other oddities.
+- In the two catalogs with many features, so does the first page, and the articles' second page and
+  swaps take at most half. That script is slow/many_features.stet, which you build and run by hand.
+- With 250 articles, a page and a swap take at most half too, even with twins, blanks or mixes.
 - A swap takes at most twice as long as a visit with lists and its draw.

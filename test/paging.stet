@@ -42,3 +42,9 @@ pub fn check_pages(pool: Pool, page_count: Int, limit: Duration) {
     seen += page
   }
 }
+
+// Checks that 20 pages and their swaps each take at most a twentieth of a pool of 100,000's time.
+pub fn check_catalog(item_at: fn(Int) -> Item) {
+  (pool, pool_time) = timed_pool(List.filled_by(100_000, at => item_at(at)))
+  check_pages(pool, 20, pool_time / 20)
+}

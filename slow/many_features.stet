@@ -2,7 +2,7 @@
 
 import random
 import variety { Item, Pool, Visit }
-import ./paging
+import /test/paging
 
 fn main() {
   var rng = random.new(1)
