@@ -170,7 +170,7 @@ point process, or with a fixed size a k-DPP.
 - **Beware of features that were once stored in 32 bits.** That rounds them by about 1e-7, and
   anything over a fixed tolerance of 1e-9 is a new direction. So multiples that were
   each rounded to 32 bits can count as separate directions: they can be drawn together, and seeing
-  one doesn't shut out the other.
+  one doesn't shut out the other. `[0.1, 0.2, 0.3]` and `[0.3, 0.6, 0.9]` then support a size of 2.
 
 ### Scale a feature that dwarfs the rest
 A raw timestamp, such as 1.7e9 beside features of about 1, leaves all the items pointing the same
@@ -335,7 +335,12 @@ when each is scaled to a length of 1. For two items, that's about the angle betw
 
 Below that last gap, chances can be far off even with equal qualities and no lists, and wholly wrong
 if near twins are required, pushing or far better than the rest. A subset with no volume can be
-drawn too. NOTES.md has examples.
+drawn too. Here are two examples:
+
+- With `[1, 0]` and `[1, 1e-13]` at a quality of 1e20, and `[0, 1]` at 1, a draw of 2 should be the
+  first two, but they're treated as identical.
+- Require `[8e8, -8e8, -4e8, 7e8]` and that plus `[-6, 8, -4, -3]`. Offer that difference, and a
+  million times it plus `[4, -3, 2, 3]`. A draw of 3 takes the first offer, which adds no volume.
 
 These are tested against that model too:
 - Subsets come up in proportion to their squared volumes, for gaps down to 1.01e-9.
