@@ -24,6 +24,12 @@ test "a look-alike that's no multiple stays on offer" {
   expect_near(pool.chances(size: 1), [0.25; 4])
 }
 
+test "decimal multiples share one chance, and banning one doesn't shut out the other" {
+  pool = Pool.new([[0.1, 0.2, 0.3], [0.3, 0.6, 0.9], [0.3, 0.2, 0.1]].map(row => item(row)))
+  expect_near(pool.chances(size: 2), [0.5, 0.5, 1.0])
+  expect_near(Visit.new(pool, banned: [0]).chances(size: 1), [0.0, 0.5, 0.5])
+}
+
 test "an embedding and its copy of length 1 shut each other out" {
   var rng = random.new(each(0..300))
   features = List.filled_by(128, _ => rng.normal())

@@ -112,6 +112,11 @@ test "items that are too alike can't stay, but one of them can be dismissed" {
   expect_swaps(visit, [0, 6, 1], 6, pages)
 }
 
+test "an item whose features are all 0 can be dismissed" {
+  pool = Pool.new([item([0.0, 0.0]), item([1.0, 0.0]), item([0.0, 1.0])])
+  expect_swaps(Visit.new(pool), [0, 1], 0, [subset([2, 1], 1.0)])
+}
+
 test "an item can't take the place if it would leave one that stays within the tolerance" {
   // Item 2 is 1e-5 from the near twins' span, but each twin is 5e-14 from the other two's.
   rows = [

@@ -21,7 +21,7 @@ pub fn items_b() -> List<Item> {
   )
 }
 
-fn over(total: F64, parts: [F64]) -> List<F64> { parts.map(part => part / total) }
+pub fn over(total: F64, parts: [F64]) -> List<F64> { parts.map(part => part / total) }
 
 pub fn subset(take members: List<Int>, weight: F64) -> Subset {
   Subset { members, log_weight: weight.ln() }
@@ -50,6 +50,13 @@ test "a recent item pushes away its look-alikes, even if it's banned" {
   var rng = random.new(1)
   subsets = [subset([], 50.0), subset([1], 50.0), subset([2], 25.0), subset([4], 128.0)]
   expect_frequencies(subsets, () => visit.draw(edit rng))
+}
+
+test "a recent item whose features are all 0 pushes nothing away" {
+  pool = Pool.new([item([0.0, 0.0]), item([1.0, 0.0]), item([0.0, 1.0])])
+  visit = Visit.new(pool, seen: [0], recent: 1)
+  expect visit.largest_size() == 2
+  expect_near(visit.chances(), [0.0, 0.5, 0.5])
 }
 
 test "pushing never costs a page" {
@@ -129,6 +136,14 @@ test "a visit refuses a list of random numbers that's short or has one out of ra
   expect visit.draw_with([0.4]) fails NumbersError.too_few_numbers(2)
   expect visit.draw_with([0.4, each(1.0, -0.1, F64.nan())]) fails NumbersError.bad_number(1)
   expect visit.draw_with([0.4, 0.0], size: 2) fails SizeError.too_large(1)
+}
+
+test "a pool and a visit both refuse a bad random number that they wouldn't use" {
+  pool = Pool.new([item([1.0])])
+  visit = Visit.new(pool)
+  expect pool.draw_with([0.4, 0.0]) == [0] and visit.draw_with([0.4, 0.0]) == [0]
+  expect pool.draw_with([0.4, 0.0, 1.0]) fails NumbersError.bad_number(2)
+  expect visit.draw_with([0.4, 0.0, 1.0]) fails NumbersError.bad_number(2)
 }
 
 test "a visit to a pool with no items has only the empty draw" {
