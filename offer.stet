@@ -19,7 +19,7 @@ type Rows = summarized(Remainder) | grouped(Groups) | whole_pool(Size)
 spec fn Rows.count(self) -> Int {
   match self {
     :summarized(remainder) => remainder.summary.mode_count()
-    :grouped(groups) => groups.first_rows.size
+    :grouped(groups) => groups.count()
     :whole_pool(count) => count
   }
 }
@@ -29,7 +29,7 @@ spec fn Rows.fit(self, pool: Pool, candidate_count: Int) -> Bool {
   match self {
     :summarized(remainder) => remainder.summary.width == feature_count(pool.items)
       and remainder.open_rows.size == candidate_count
-    :grouped(groups) => groups.row_count() == candidate_count
+    :grouped(groups) => groups.member_count() == candidate_count
     :whole_pool(count) => count == candidate_count and count == pool.candidates.size
   }
 }
@@ -121,16 +121,16 @@ fn Offer.new(pool: Pool, required: [Int], is_shut_out: [Bool]) -> Offer fails Po
 
   if Offer.from_gram(pool, required, candidates) is some(offer) { return offer }
 
-  (groups, leaders) = grouped(pool.items, pool.twin_labels, candidates)
-  var span = pool.span(required, leaders)
+  groups = grouped(pool.items, pool.multiples.twins, candidates)
+  var span = pool.span(required, groups.leaders)
 
   // If the required items may be too alike, a new pool's arithmetic decides, and names the item.
   if pool.basis is not none and span.fixed_pivots.size < required.size {
-    span = span_of(pool.items, required, leaders)
+    span = span_of(pool.items, required, groups.leaders)
   }
 
   check_spanned(span, required)
-  spanning = span.spanning.map(row => leaders[row])
+  spanning = span.spanning.map(row => groups.leaders[row])
   factors = Factors.new(take span.frame, groups.qualities)
   Offer {
     pool,
@@ -153,24 +153,24 @@ fn Offer.from_gram(pool: Pool, required: [Int], open: [Int]) -> Offer? {
   gram = try pool.gram
   if pool.required.size + (try pool.gram_rows(required)).size < required.size { return none }
 
-  candidates = open.filter(at => pool.group_of(at) is some(row) and gram.has_volume(row))
-  (groups, leaders) = grouped(pool.items, pool.twin_labels, candidates)
+  candidates = open.filter(at => pool.group_of[at] is some(row) and gram.has_volume(row))
+  groups = grouped(pool.items, pool.multiples.twins, candidates)
 
   // Only rounding could break this rule, but it isn't left to the arithmetic.
-  if required.size + leaders.size > feature_count(pool.items) { return none }
-  unpushed = try pool.gram_plan(required, groups, leaders)
-  Offer { pool, candidates, spanning: leaders, unpushed }
+  if required.size + groups.count() > feature_count(pool.items) { return none }
+  unpushed = try pool.gram_plan(required, groups)
+  Offer { pool, candidates, spanning: groups.leaders, unpushed }
 }
 
-fn Pool.gram_plan(self, fixed: [Int], groups: Groups, leaders: [Int]) -> Plan? {
-  proved require all_exist(@items, fixed), all_exist(@items, leaders)
+fn Pool.gram_plan(self, fixed: [Int], groups: Groups) -> Plan? {
+  proved require all_exist(@items, fixed), all_exist(@items, groups.leaders)
   claim if result is some(plan) {
-    identical(plan.rows, :grouped(groups)) and plan.work.mode_count() == groups.first_rows.size
+    identical(plan.rows, :grouped(groups)) and plan.work.mode_count() == groups.count()
   }
 
   gram = try @gram
-  open = try @gram_rows(leaders)
-  if open.size != groups.first_rows.size { return none }
+  open = try @gram_rows(groups.leaders)
+  if open.size != groups.count() { return none }
   left = try gram.narrowed(try @gram_rows(fixed), open, groups.qualities)
   Plan { rows: :grouped(groups), work: :multiplied(left) }
 }
@@ -187,7 +187,7 @@ fn Pool.gram_rows(self, positions: [Int]) -> List<Int>? {
   var rows = List<Int>()
   for at in positions {
     if @required.has(at) { continue }
-    row = try @group_of(at)
+    row = try @group_of[at]
     if gram.has_volume(row) { _ = rows.push_unique(row) }
   }
 
@@ -209,9 +209,9 @@ fn Offer.beside(self, fixed: [Int]) -> Offer? {
   real = @pool.span(fixed, @spanning)
   if real.fixed_pivots.size < fixed.size { return none }
 
-  is_shut_out = @pool.shut_out_flags(List.filled(@pool.items.size, false), fixed)
+  is_multiple = @pool.multiples.flags_for(fixed)
   open =
-    List.filled_by(@candidates.size, row => row).filter(row => not is_shut_out[@candidates[row]])
+    List.filled_by(@candidates.size, row => row).filter(row => not is_multiple[@candidates[row]])
   unpushed = try quick_plan(@pool.items, remainder.narrowed(open), fixed, real)
   Offer {
     pool: @pool,
@@ -240,7 +240,7 @@ fn Pool.span(self, fixed: [Int], others: [Int]) -> Span {
   claim every row in result.spanning { 0 <= row < others.size }
 
   positions = fixed + others
-  if @basis?.shortened(features_of(@items, positions), positions.map(at => @group_of(at)))
+  if @basis?.shortened(features_of(@items, positions), positions.map(at => @group_of[at]))
       is some((short, width)) {
     rows = short.map(row => row[..])
     span = Span.new(rows[..fixed.size], rows[fixed.size..], width)
@@ -248,12 +248,6 @@ fn Pool.span(self, fixed: [Int], others: [Int]) -> Span {
   }
 
   span_of(@items, fixed, others)
-}
-
-fn Pool.group_of(self, at: Int) -> Int? {
-  proved require 0 <= at < @items.size
-
-  @label_groups[@twin_labels[at]]
 }
 
 // `real` is the span of the fixed items and the pool's spanning ones.
@@ -295,10 +289,10 @@ fn Offer.plan(self, fixed: [Int]) -> Plan {
     if quick_plan(@pool.items, remainder, fixed, real) is some(plan) { return plan }
   }
 
-  (groups, leaders) = grouped(@pool.items, @pool.twin_labels, @candidates)
-  if @pool.gram_plan(fixed, groups, leaders) is some(plan) { return plan }
+  groups = grouped(@pool.items, @pool.multiples.twins, @candidates)
+  if @pool.gram_plan(fixed, groups) is some(plan) { return plan }
 
-  span = @pool.span(fixed, leaders)
+  span = @pool.span(fixed, groups.leaders)
   factors = Factors.new(take span.frame, groups.qualities)
   Plan { rows: :grouped(groups), work: :factored(factors) }
 }

@@ -126,8 +126,7 @@ fn Visit.check_swap(self, page: [Int], dismissed: Int) fails SwapError {
   // A required item that the page lacks has to be the new one.
   missing = @required.first_where(at => not is_on_page[at]) else return
   if @required.any(at => at != missing and not is_on_page[at]) { fail :required_missing(missing) }
-  is_multiple = pool.shut_out_flags(List.filled(pool.items.size, false), [dismissed])
-  if is_multiple[missing] { fail :no_replacement }
+  if pool.multiples.flags_for([dismissed])[missing] { fail :no_replacement }
 }
 
 // Returns the visit that a swap draws from. It requires the items that stay, and has just seen the
@@ -158,7 +157,7 @@ fn Visit.after_dismissing(self, page: [Int], dismissed: Int) -> Visit fails Pool
   offer = if @offer.beside(kept + [dismissed]) is some(quick) and quick.room() > 0 {
     quick
   } else {
-    Offer.new(pool, kept, pool.shut_out_flags(is_banned, seen + kept))
+    Offer.new(pool, kept, pool.shut_out_flags(@banned, seen + kept))
   }
 
   pushing = seen.last_items(@recent + 1)

@@ -20,7 +20,7 @@ import ./numerics/span { Span, distances, find_mix }
 import ./numerics/spectrum { Factors, Mode, rotations_did_not_converge }
 import ./numerics/summary { Remainder, Summary }
 import ./numerics/symmetric { Turn }
-import ./numerics/twins { Groups }
+import ./numerics/twins { Groups, Twins }
 
 // An item spans no volume, and so is never chosen, if its quality is 0 or its features are all 0.
 pub data Item { quality: F64, features: List<F64> }
@@ -79,19 +79,17 @@ pub type Pool {
   pub readonly items: List<Item>,
   pub readonly required: List<Int>,  // These have no repeats.
   pub readonly banned: List<Int>,
-  twin_labels: List<Int>,  // Items have the same label if their features are exact multiples.
-  multiples: Multiples,    // The labels that are multiples but for rounding.
-  candidates: List<Int>,   // The items that a draw may add. A mode has an entry for each.
+  multiples: Multiples,   // Which items are twins or multiples of each other.
+  candidates: List<Int>,  // The items that a draw may add. A mode has an entry for each.
   modes: Frozen<List<Mode>>,
-  spanning: List<Int>,       // A few candidates that add every direction that they all do.
-  summary: Summary?,         // This and the next two are shortcuts for visits.
-  basis: Basis?,             // It has a row for each group of twins among the candidates.
-  gram: Gram?,               // So does this.
-  label_groups: List<Int?>,  // Each twin label's group, if it has one.
+  spanning: List<Int>,   // A few candidates that add every direction that they all do.
+  summary: Summary?,     // This and the next two are shortcuts for visits.
+  basis: Basis?,         // It has a row for each group of twins among the candidates.
+  gram: Gram?,           // So does this.
+  group_of: List<Int?>,  // Each item's row in those two, if it has one.
 }
   claim is_allowed(@items, @banned, @required)
-  claim @twin_labels.size == @items.size and @multiples.row_count == @items.size
-  claim every label in @twin_labels { 0 <= label < @items.size }
+  claim @multiples.twins.labels.size == @items.size
   claim every at in @candidates { 0 <= at < @items.size and not @banned.has(at) }
   // No item is left out of the draws without a reason.
   claim every at, item in @items {
@@ -100,7 +98,7 @@ pub type Pool {
   claim every mode in @modes.value { mode.shape.size == @candidates.size }
   claim @required.size + @modes.value.size <= feature_count(@items)
   claim is_well_formed(@items, [], @banned) and all_exist(@items, @spanning)
-  claim @label_groups.size == @items.size
+  claim @group_of.size == @items.size
   claim if @basis is some(made) { made.width == feature_count(@items) }
   claim if @summary is some(made) {
     made.row_count() == @candidates.size and made.width == feature_count(@items)
@@ -143,13 +141,11 @@ pub fn Pool.new(take items: List<Item>, required: [Int] = [], banned: [Int] = []
     if item.quality > 0.0 and not is_banned[at] and not kept.has(at) { candidates.push(at) }
   }
 
-  features = items.map(item => item.features[..])
-  twin_labels = twins.labels(features)
-  multiples = Multiples.new(features, feature_count(items), twin_labels)
-  (groups, leaders) = grouped(items, twin_labels, candidates)
-  span = span_of(items, kept, leaders)
+  multiples = Multiples.new(items.map(item => item.features[..]), feature_count(items))
+  groups = grouped(items, multiples.twins, candidates)
+  span = span_of(items, kept, groups.leaders)
   check_spanned(span, kept)
-  spanning = span.spanning.map(row => leaders[row])
+  spanning = span.spanning.map(row => groups.leaders[row])
   independent_count = span.independent_count()
   group_modes = Factors.new(take span.frame, groups.qualities).modes()
   modes = Frozen.of(spread(groups, group_modes))
@@ -160,19 +156,23 @@ pub fn Pool.new(take items: List<Item>, required: [Int] = [], banned: [Int] = []
   }
 
   summary = if span.is_clear and span.basis is none and gram is none {
-    Summary.new(features_of(items, leaders), feature_count(items), groups, group_modes, modes)
+    Summary.new(
+      features_of(items, groups.leaders),
+      feature_count(items),
+      groups,
+      group_modes,
+      modes,
+    )
   } else {
     none
   }
 
-  var label_groups = List<Int?>.filled(items.size, none)
-  for group, at in leaders { label_groups[twin_labels[at]] = group }
+  group_of = multiples.twins.group_of_each(groups)
 
   Pool {
     items,
     required: kept,
     banned,
-    twin_labels,
     multiples,
     candidates,
     modes,
@@ -180,7 +180,7 @@ pub fn Pool.new(take items: List<Item>, required: [Int] = [], banned: [Int] = []
     summary,
     basis: take span.basis,
     gram,
-    label_groups,
+    group_of,
   }
 }
 
@@ -229,22 +229,18 @@ fn checked_required(items: [Item], required: [Int], is_banned: [Bool]) -> List<I
   kept
 }
 
-// Returns the candidates' groups of twins, and the first item of each.
-fn grouped(items: [Item], twin_labels: [Int], candidates: [Int]) -> (Groups, List<Int>) {
-  proved require twin_labels.size == items.size, all_exist(items, candidates)
-  claim result.0.row_count() == candidates.size
-  claim result.1.size == result.0.first_rows.size and all_exist(items, result.1)
+fn grouped(items: [Item], twins: Twins, candidates: [Int]) -> Groups {
+  proved require twins.labels.size == items.size, all_exist(items, candidates)
+  claim result.member_count() == candidates.size and all_exist(items, result.leaders)
 
-  groups =
-    Groups.new(candidates.map(at => twin_labels[at]), candidates.map(at => items[at].quality))
-  leaders = groups.first_rows.map(row => candidates[row])
-  (groups, leaders)
+  Groups.new(twins, candidates, candidates.map(at => items[at].quality))
 }
 
 // Turns modes that have an entry for each group into ones that have an entry for each candidate.
 fn spread(groups: Groups, modes: [Mode]) -> List<Mode> {
-  proved require every mode in modes { mode.shape.size == groups.first_rows.size }
-  claim result.size == modes.size and every mode in result { mode.shape.size == groups.row_count() }
+  proved require every mode in modes { mode.shape.size == groups.count() }
+  claim result.size == modes.size
+    and every mode in result { mode.shape.size == groups.member_count() }
 
   modes.map(mode => Mode { log_strength: mode.log_strength, shape: groups.spread(mode.shape) })
 }
@@ -483,8 +479,8 @@ fn picked(
     row = projection.propose(numbers[picks])
     at = candidates[row]
 
-    // A twin of an item that's in the subset or was seen has no weight, but we don't leave those
-    // rules to the arithmetic.
+    // An item has no weight if it's identical to one that's in the subset or was seen, but we don't
+    // leave those rules to the arithmetic.
     if can_join(items, subset, at) and can_join(items, seen, at) {
       projection.pick(row)
       subset.push(at)
@@ -564,7 +560,8 @@ pub spec fn PoolError.is_true_of(self, items: [Item], required: [Int], banned: [
   }
 }
 
-// The subset's items all exist and aren't banned, and none is a repeat or a twin of another.
+// The subset's items all exist and aren't banned. None is repeated, and no two have identical
+// features.
 pub spec fn is_allowed(items: [Item], banned: [Int], subset: [Int]) -> Bool {
   (every at in subset { 0 <= at < items.size and not banned.has(at) })
     and subset.all_distinct(at => at)

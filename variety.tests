@@ -1,5 +1,5 @@
 // The arithmetic gives a twin no weight, so this swaps in items that it never saw.
-test "twins stay apart even if the arithmetic gives both some weight" {
+test "identical items stay apart even if the arithmetic gives both some weight" {
   honest =
     Pool.new([[1.0, 0.0], [0.0, 1.0], [1.0, 1.0]].map(row => Item { quality: 1.0, features: row }))
   var items = copy honest.items
@@ -52,7 +52,7 @@ test "a visit doesn't trust the summary once an item that outweighed the rest is
 }
 
 // As above, this swaps in an item that the arithmetic never saw.
-test "a seen item's twin stays out even if the arithmetic gives it some weight" {
+test "an item that's identical to a seen one stays out even if the arithmetic gives it some weight" {
   honest = Pool.new(rated_items(12)[..20].list())
   var items = copy honest.items
   items[1] = items[0]

@@ -87,8 +87,8 @@ pub fn Visit.new(
   offer = if kept.size == pool.required.size and banned.is_empty() and seen.is_empty() {
     Offer.whole(pool)
   } else {
-    // A required item's twins can't be drawn either.
-    Offer.new(pool, kept, pool.shut_out_flags(is_banned, seen + kept))
+    // A required item's multiples can't be drawn either.
+    Offer.new(pool, kept, pool.shut_out_flags(all_banned, seen + kept))
   }
 
   pushing = seen.last_items(recent)
@@ -97,17 +97,16 @@ pub fn Visit.new(
 }
 
 // Returns whether each item is banned, or is one of these or a multiple of one.
-fn Pool.shut_out_flags(self, is_banned: [Bool], positions: [Int]) -> List<Bool> {
-  proved require is_banned.size == @items.size, all_exist(@items, positions)
+fn Pool.shut_out_flags(self, banned: [Int], positions: [Int]) -> List<Bool> {
+  proved require all_exist(@items, banned), all_exist(@items, positions)
   claim result.size == @items.size
   claim every at in 0..@items.size {
-    if is_banned[at] or positions.has(at) { result[at] }
+    if banned.has(at) or positions.has(at) { result[at] }
   }
 
-  var is_label_used = List.filled(@items.size, false)
-  for at in positions { is_label_used[@twin_labels[at]] = true }
-  @multiples.widen(edit is_label_used)
-  List.filled_by(@items.size, at => is_banned[at] or is_label_used[@twin_labels[at]])
+  var is_shut_out = @multiples.flags_for(positions)
+  for at in banned { is_shut_out[at] = true }
+  is_shut_out
 }
 
 // The most items that one draw can have, counting the required ones. Pushing doesn't lower it.

@@ -1,9 +1,11 @@
-// Finds rows that are multiples of each other but for rounding. Scaled to a length of 1, and
+// *Multiples* are rows that are twins, or would be but for rounding. Scaled to a length of 1, and
 // whatever their signs, rows within 1e-15 of each other always count, and rows over 1e-12 apart
-// never do. Such rows can't just share a label, since a chain of them can reach any distance.
+// never do. Unlike twins, they can't be put in groups, since a chain of them can reach any
+// distance.
 
 import random
 import ./algebra
+import ./twins { Twins }
 
 // Rows are only compared if their keys are this close. It's 1e-15, plus the keys' rounding errors.
 const reach = 3e-15
@@ -16,23 +18,28 @@ const most_distance = 5e-13
 // A second axis rules out most of the rows whose keys are only close by chance.
 type Entry { label: Int, key: F64, second_key: F64, direction: List<F64> }
 
-// It keeps just the rows whose keys are close to another's, in order of key. Most pools have none.
-pub type Multiples { entries: List<Entry>, width: Size, pub readonly row_count: Size }
+pub type Multiples {
+  pub readonly twins: Twins,
+  // There's one for each twin label whose key is close to another's, in order of key. Most pools
+  // have none.
+  entries: List<Entry>,
+  width: Size,
+}
   claim every entry in @entries {
-    0 <= entry.label < @row_count and entry.direction.size == @width
+    0 <= entry.label < @twins.labels.size and entry.direction.size == @width
   }
 
-// Each row's label is the position of the first row that's an exact multiple of it.
-pub fn Multiples.new(rows: [[F64]], width: Size, labels: [Int]) -> Multiples {
-  proved require labels.size == rows.size, every row in rows { row.size == width }
-  claim result.row_count == rows.size
+pub fn Multiples.new(rows: [[F64]], width: Size) -> Multiples {
+  proved require every row in rows { row.size == width }
+  claim result.twins.labels.size == rows.size
 
+  twins = Twins.new(rows)
   (axis, second_axis) = (any_axis(width, seed: 1), any_axis(width, seed: 2))
   var keys = List<(F64, Int)>()
   for at, row in rows {
     invariant every pair in keys { 0 <= pair.1 < rows.size }
 
-    if labels[at] != at or row.all(feature => feature == 0.0) { continue }
+    if twins.labels[at] != at or row.all(feature => feature == 0.0) { continue }
     keys.push((careful_dot(direction_of(row), axis).abs(), at))
   }
 
@@ -47,7 +54,7 @@ pub fn Multiples.new(rows: [[F64]], width: Size, labels: [Int]) -> Multiples {
     }
   }
 
-  Multiples { entries, width, row_count: rows.size }
+  Multiples { twins, entries, width }
 }
 
 // It has no pattern that real features could share, and no feature is left out of it.
@@ -58,10 +65,22 @@ fn any_axis(width: Size, seed: Int) -> List<F64> {
   algebra.unit(List.filled_by(width, _ => (1.0 + rng.float()).copysign(rng.float() - 0.5)))
 }
 
-// Given a flag for each label, also flags the multiples of those that are flagged.
-pub fn Multiples.widen(self, edit is_flagged: [Bool]) {
-  proved require is_flagged.size == @row_count
-  claim every label in 0..@row_count {
+// Returns whether each row is one of these, or a multiple of one.
+pub fn Multiples.flags_for(self, rows: [Int]) -> List<Bool> {
+  proved require every row in rows { 0 <= row < @twins.labels.size }
+  claim result.size == @twins.labels.size
+  claim every row in rows { result[row] }
+
+  var is_flagged = List.filled(@twins.labels.size, false)
+  for row in rows { is_flagged[@twins.labels[row]] = true }
+  @widen(edit is_flagged)
+  @twins.labels.map(label => is_flagged[label])
+}
+
+// Given a flag for each twin label, also flags the multiples of those that are flagged.
+fn Multiples.widen(self, edit is_flagged: [Bool]) {
+  proved require is_flagged.size == @twins.labels.size
+  claim every label in 0..@twins.labels.size {
     if (old is_flagged)[label] { is_flagged[label] }
   }
 

@@ -41,12 +41,12 @@ const stretch_size = 256
 
 // This is U. Its modes have an entry for each group.
 type Shapes { groups: Groups, modes: Frozen<List<Mode>> }
-  claim every mode in @modes.value { mode.shape.size == @groups.first_rows.size }
+  claim every mode in @modes.value { mode.shape.size == @groups.count() }
 
 // Returns each shape's dot products with itself and those before it, counting just these parts of
 // these groups.
 fn Shapes.overlaps(self, parts: [(Int, F64)]) -> List<List<Precise>> {
-  proved require every part in parts { 0 <= part.0 < @groups.first_rows.size }
+  proved require every part in parts { 0 <= part.0 < @groups.count() }
   claim result.size == @modes.value.size and every index, row in result { row.size == index + 1 }
 
   var totals = List.filled_by(@modes.value.size, index => List.filled(index + 1, Precise.new(0.0)))
@@ -83,7 +83,7 @@ pub type Summary {
 
 pub spec fn Summary.mode_count(self) -> Int { @rows.size }
 
-pub spec fn Summary.row_count(self) -> Int { @shapes.groups.row_count() }
+pub spec fn Summary.row_count(self) -> Int { @shapes.groups.member_count() }
 
 // There's a row for each group, and the modes are theirs. `spread` has the same modes, with an
 // entry for each member. Returns none if one is too weak to trust.
@@ -97,9 +97,9 @@ pub fn Summary.new(
   proved require groups.qualities.size == rows.size, every row in rows { row.size == width }
   proved require every mode in modes { mode.shape.size == rows.size }
   proved require spread.value.size == modes.size,
-    every mode in spread.value { mode.shape.size == groups.row_count() }
+    every mode in spread.value { mode.shape.size == groups.member_count() }
   claim if result is some(made) {
-    made.row_count() == groups.row_count() and made.width == width
+    made.row_count() == groups.member_count() and made.width == width
   }
 
   qualities = groups.qualities
@@ -111,15 +111,15 @@ pub fn Summary.new(
   }
 
   // The groups' modes are quicker to work with, but only worth their memory if twins are common.
-  shapes = if rows.size <= groups.row_count() / 2 {
+  shapes = if rows.size <= groups.member_count() / 2 {
     Shapes { groups, modes: Frozen.of(modes.list()) }
   } else {
-    Shapes { groups: Groups.singles(groups.row_count()), modes: spread }
+    Shapes { groups: Groups.singles(groups.member_count()), modes: spread }
   }
 
   sums = mode_sums(rows, width, qualities.map(quality => quality.over(total)), modes)
   overlaps =
-    Frozen.of(shapes.overlaps(List.filled_by(shapes.groups.first_rows.size, group => (group, 1.0))))
+    Frozen.of(shapes.overlaps(List.filled_by(shapes.groups.count(), group => (group, 1.0))))
   Summary { shapes: Frozen.of(shapes), overlaps, rows: sums, width, total }
 }
 
@@ -246,7 +246,7 @@ pub fn Remainder.spread(self, modes: [Mode]) -> List<Mode> {
   groups = @summary.shapes.groups
   originals = @summary.shapes.modes.value.map(mode => mode.shape[..])
   factors = modes.map(mode => combine(@mixes, mode.shape, originals.size))
-  shapes = combine_all(originals, factors, groups.first_rows.size)
+  shapes = combine_all(originals, factors, groups.count())
   List.filled_by(modes.size, index => {
     shape = groups.spread(shapes[index])
     Mode { log_strength: modes[index].log_strength, shape: @open_rows.map(row => shape[row]) }
