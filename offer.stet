@@ -244,7 +244,7 @@ fn Pool.span(self, fixed: [Int], others: [Int]) -> Span {
       is some((short, width)) {
     rows = short.map(row => row[..])
     span = Span.new(rows[..fixed.size], rows[fixed.size..], width)
-    if span.is_clear and span.is_firm and span.frame.is_firm() { return span }
+    if span.is_settled { return span }
   }
 
   span_of(@items, fixed, others)

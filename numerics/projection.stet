@@ -20,12 +20,13 @@ pub type Projection {
   // A row that was picked may have had no weight but for rounding error, which is magnified if it
   // lies along the difference of earlier picks.
   pub readonly is_doubtful: Bool,
-  picked: List<List<F64>>,
-  coordinates: List<List<F64>>,  // Each pick's parts along those directions.
+  // What each pick added to the earlier ones, scaled to a length of 1.
+  directions: List<List<F64>>,
+  coordinates: List<List<F64>>,  // Each pick's parts along the directions, up to its own.
 }
   claim every shape in @shapes { shape.size == @weights.size }
-  claim every direction in @picked { direction.size == @shapes.size }
-  claim @coordinates.size == @picked.size
+  claim every direction in @directions { direction.size == @shapes.size }
+  claim @coordinates.size == @directions.size
     and every at, parts in @coordinates { parts.size == at + 1 }
 
 // How many rows can still be proposed.
@@ -44,7 +45,7 @@ pub fn Projection.new(modes: [Mode], chosen: [Int], row_count: Size) -> Projecti
     for row, entry in modes[index].shape { weights[row] += entry * entry }
   }
 
-  Projection { shapes, weights, is_doubtful: false, picked: [], coordinates: [] }
+  Projection { shapes, weights, is_doubtful: false, directions: [], coordinates: [] }
 }
 
 // Returns a row, with a chance in proportion to its weight, given a random number from 0 to 1.
@@ -72,7 +73,7 @@ pub fn Projection.pick(edit self, row: Int) {
 
   var direction = List.filled(@shapes.size, 0.0)
   for index, shape in @shapes { direction[index] = shape[row] }
-  parts = remove_parts(edit direction, @picked)
+  parts = remove_parts(edit direction, @directions)
   leftover = length(direction)
   divide(edit direction, leftover)
   if leftover <= shape_error * (1.0 + magnification(parts, @coordinates)) { @is_doubtful = true }
@@ -87,7 +88,7 @@ pub fn Projection.pick(edit self, row: Int) {
     @weights[at] -= overlap * overlap
   }
 
-  @picked.push(direction)
+  @directions.push(direction)
   @coordinates.push(parts + [leftover])
 }
 

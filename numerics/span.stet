@@ -5,12 +5,17 @@ import ./algebra
 import ./basis { Basis }
 import ./frame { Frame, tolerance }
 
+// The other rows' errors are divided by the fixed rows' distance from each other's span. At this
+// distance they're about 1e-13, which the frame still sets to zero, so a mix of the fixed rows
+// isn't counted as outside their span.
+const least_fixed_distance = 1e-3
+
 pub data Span {
   frame: Frame,             // The other rows, with the fixed rows' directions already taken.
   fixed_pivots: List<Int>,  // The fixed rows that those directions came from.
   spanning: List<Int>,      // Some of the other rows, which add every direction that they all do.
   is_clear: Bool,           // The count of directions is nowhere near depending on the tolerance.
-  is_firm: Bool,            // Nor was any direction near to falling within it.
+  is_settled: Bool,         // Other rounding would give the same counts, for the fixed rows too.
   basis: Basis?,            // The other rows, if they can be made much shorter.
 } where frame.rank == fixed_pivots.size
 
@@ -25,12 +30,16 @@ pub fn Span.new(fixed: [[F64]], others: [[F64]], width: Size) -> Span {
   pivots = whole.span_first(whole.rows.size)
   spanning = pivots.filter(row => row >= fixed.size).map(row => row - fixed.size)
 
-  (is_clear, is_firm) = (whole.is_clear(), whole.is_firm())
-  basis = if is_firm { Basis.new(whole, fixed.size) } else { none }
+  (is_clear, are_all_firm) = (whole.is_clear(), whole.is_firm())
+  basis = if are_all_firm { Basis.new(whole, fixed.size) } else { none }
   var frame = whole.flattened()
   fixed_pivots = frame.span_first(fixed.size)
   frame.remove_first(fixed.size)
-  Span { frame, fixed_pivots, spanning, is_clear, is_firm, basis }
+
+  // Fixed rows can be near twins even though all the rows together have firm directions.
+  are_fixed_firm = frame.is_firm()
+  is_settled = is_clear and are_all_firm and are_fixed_firm
+  Span { frame, fixed_pivots, spanning, is_clear, is_settled, basis }
 }
 
 // How many directions the other rows add.
@@ -40,7 +49,11 @@ pub fn Span.added(self) -> Int { @frame.width - @frame.rank }
 // The fixed rows must be far enough apart not to magnify rounding errors much.
 pub fn Span.independent_count(self) -> Int? {
   count = @frame.leftovers.count(leftover => leftover > 0.0)
-  if @is_clear and @frame.least_pivot() >= 1e-3 and count == @added() { count } else { none }
+  if @is_clear and @frame.least_pivot() >= least_fixed_distance and count == @added() {
+    count
+  } else {
+    none
+  }
 }
 
 // Returns the first of the others that's a mix of the fixed rows and the others before it.

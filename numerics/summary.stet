@@ -8,8 +8,8 @@
 // The price is that M mixes the items together. Its rounding errors are in proportion to all their
 // qualities, so it can only be trusted for modes that aren't far weaker than those.
 
-import math
-import ./algebra { combine, combine_all, divide, length }
+import ./algebra { combine, combine_all, length }
+import ./cholesky { Decomposition, decompose }
 import ./precise { Precise, Vector }
 import ./span { Span }
 import ./spectrum { Factors, Mode }
@@ -23,15 +23,26 @@ const least_fraction = 1e-5
 // of the product, an item that's a mix of them keeps too little weight to be picked.
 const least_product = 1e-8
 
-// That's the worst case, in which all the quality lies along the twins' difference. Little does if
-// every item is nearly alike, as when one feature dwarfs the rest. So for twins that are well clear
-// of the tolerance, it's enough that the errors' real magnification is within a tighter limit.
+// That's the worst case, in which all the quality lies along their difference. Little does if
+// every item is nearly alike, as when one feature dwarfs the rest. So for near twins that are well
+// clear of the tolerance, it's enough that the errors' real magnification is within a tighter
+// limit.
 const clear_distance = 1e-6
 const most_magnification = 1e7
 
-// The most that leaving items out may divide the directions' weights by, added up over them all.
-// Errors grow by its root, which has no limit if they take a direction away.
-const most_growth = 1e8
+// What decides how much the summary's rounding errors show in one set of modes.
+type Risk {
+  fraction: F64,       // The weakest mode, as a fraction of the items' total quality.
+  distance: F64,       // The nearest that a fixed item comes to the span of those before it.
+  magnification: F64,  // How many times over the fixed items' errors show in the rows.
+}
+
+fn Risk.is_acceptable(self) -> Bool {
+  is_safe_at_worst = @fraction * @distance >= least_product
+  is_safe_as_measured =
+    @distance >= clear_distance and @magnification / @fraction <= most_magnification
+  @fraction >= least_fraction and (is_safe_at_worst or is_safe_as_measured)
+}
 
 // So many rows fit in the processor's nearest cache.
 const block_size = 32
@@ -161,37 +172,34 @@ pub fn Summary.without(self, shut_rows: [Int], take open_rows: List<Int>) -> Rem
     left.summary.width == @width and left.open_rows == old open_rows
   }
 
+  Decomposition { lower, inverse } = try decompose(@overlaps_without(shut_rows))
+  Remainder { summary: Summary { ..self, rows: @rows_for(lower) }, mixes: inverse, open_rows }
+}
+
+// Returns the dot products of U's columns, once these rows are taken out of it.
+fn Summary.overlaps_without(self, shut_rows: [Int]) -> List<List<Precise>> {
+  proved require every row in shut_rows { 0 <= row < @row_count() }
+  claim result.size == @rows.size and every index, row in result { row.size == index + 1 }
+
   // Whole groups come out, and what's left of them goes back in, so that no part that's nearly 1 is
   // rounded.
   parts_left = @shapes.groups.parts_without(shut_rows)
   lost = @shapes.overlaps(parts_left.map(((group, _)) => (group, 1.0)))
   regained = @shapes.overlaps(parts_left.filter(((_, part)) => part > 0.0))
+  List.filled_by(
+    @rows.size,
+    index => List.filled_by(
+      index + 1,
+      at => @overlaps.value[index][at].minus(lost[index][at]).plus(regained[index][at]),
+    ),
+  )
+}
 
-  // This is Cholesky's decomposition of the overlaps that remain, and its inverse.
-  var lower = List<Vector>(), mixes = List<List<F64>>(), growth = 0.0
-  for index, before in @overlaps.value {
-    invariant every earlier, others in lower { others.size() == earlier + 1 }
-
-    overlaps =
-      List.filled_by(index + 1, at => before[at].minus(lost[index][at]).plus(regained[index][at]))
-    var parts = Vector.new([])
-    for earlier, others in lower {
-      parts.push(overlaps[earlier].minus(parts.dot(others)).over(others.at(earlier)))
-    }
-
-    size = overlaps[index].minus(parts.dot(parts)).sqrt()
-    var mix = combine(mixes, parts.values(), @rows.size)
-    mix[index] = -1.0
-    divide(edit mix, -size.value())
-
-    // This also stops if the size is 0 or a NaN.
-    growth += math.dot(mix, mix) - 1.0
-    if not (growth <= most_growth) { return none }
-
-    parts.push(size)
-    lower.push(parts)
-    mixes.push(mix)
-  }
+// Returns the new M. The new U is the old one divided by the transpose of `lower`, so M is
+// multiplied by that, which leaves their product as it was.
+fn Summary.rows_for(self, lower: [Vector]) -> List<List<F64>> {
+  proved require lower.size == @rows.size, every index, parts in lower { parts.size() == index + 1 }
+  claim result.size == @rows.size and every row in result { row.size == @width }
 
   var rows = List.filled(@rows.size, List.filled(@width, 0.0))
   for index, parts in lower {
@@ -200,7 +208,7 @@ pub fn Summary.without(self, shut_rows: [Int], take open_rows: List<Int>) -> Rem
     }
   }
 
-  Remainder { summary: Summary { ..self, rows }, mixes, open_rows }
+  rows
 }
 
 // Keeps just the open rows at these indexes. The others are still counted in the summary, so they
@@ -227,15 +235,14 @@ pub fn Remainder.factors(self, fixed: [[F64]], real: Span) -> Factors? {
     length(List.filled_by(rows.size, at => length(rows[at]) * span.frame.magnification_of(at)))
   factors = Factors.new(take span.frame, qualities)
 
-  fraction = min(1.0, (factors.least_log_length() - total.ln()).exp())
-  distance = real.frame.least_pivot()
-  is_steady = fraction * distance >= least_product
-    or (distance >= clear_distance and magnification / fraction <= most_magnification)
-  is_trusted = real.is_clear
-    and factors.mode_count() == real.added()
-    and fraction >= least_fraction
-    and is_steady
-  if is_trusted { factors } else { none }
+  risk = Risk {
+    fraction: min(1.0, (factors.least_log_length() - total.ln()).exp()),
+    distance: real.frame.least_pivot(),
+    magnification,
+  }
+
+  agrees_with_real = real.is_clear and factors.mode_count() == real.added()
+  if agrees_with_real and risk.is_acceptable() { factors } else { none }
 }
 
 // Turns modes of those factors into ones that have an entry for each open row.
