@@ -8,7 +8,7 @@ pub module
 
 must only panic explicitly
 
-part offer, swap, visit
+part kernel, offer, swap, visit, ways
 
 import random
 import ./numerics/basis { Basis }
@@ -82,11 +82,8 @@ pub type Pool {
   multiples: Multiples,   // Which items are twins or multiples of each other.
   candidates: List<Int>,  // The items that a draw may add. A mode has an entry for each.
   modes: Frozen<List<Mode>>,
-  spanning: List<Int>,   // A few candidates that add every direction that they all do.
-  summary: Summary?,     // This and the next two are shortcuts for visits.
-  basis: Basis?,         // It has a row for each group of twins among the candidates.
-  gram: Gram?,           // So does this.
-  group_of: List<Int?>,  // Each item's row in those two, if it has one.
+  spanning: List<Int>,  // A few candidates that add every direction that they all do.
+  shortcuts: Shortcuts,
 }
   claim is_allowed(@items, @banned, @required)
   claim @multiples.twins.labels.size == @items.size
@@ -98,11 +95,7 @@ pub type Pool {
   claim every mode in @modes.value { mode.shape.size == @candidates.size }
   claim @required.size + @modes.value.size <= feature_count(@items)
   claim is_well_formed(@items, [], @banned) and all_exist(@items, @spanning)
-  claim @group_of.size == @items.size
-  claim if @basis is some(made) { made.width == feature_count(@items) }
-  claim if @summary is some(made) {
-    made.row_count() == @candidates.size and made.width == feature_count(@items)
-  }
+  claim @shortcuts.fit(@items, @candidates.size)
 
 // Draws from the pool are as if we drew from all the items, again and again, until the subset had
 // every required item and no banned one. A required item's quality makes no difference, even if 0.
@@ -146,42 +139,8 @@ pub fn Pool.new(take items: List<Item>, required: [Int] = [], banned: [Int] = []
   span = span_of(items, kept, groups.leaders)
   check_spanned(span, kept)
   spanning = span.spanning.map(row => groups.leaders[row])
-  independent_count = span.independent_count()
-  group_modes = Factors.new(take span.frame, groups.qualities).modes()
-  modes = Frozen.of(spread(groups, group_modes))
-  gram = if independent_count == group_modes.size {
-    Gram.new(group_modes, groups.qualities)
-  } else {
-    none
-  }
-
-  summary = if span.is_clear and span.basis is none and gram is none {
-    Summary.new(
-      features_of(items, groups.leaders),
-      feature_count(items),
-      groups,
-      group_modes,
-      modes,
-    )
-  } else {
-    none
-  }
-
-  group_of = multiples.twins.group_of_each(groups)
-
-  Pool {
-    items,
-    required: kept,
-    banned,
-    multiples,
-    candidates,
-    modes,
-    spanning,
-    summary,
-    basis: take span.basis,
-    gram,
-    group_of,
-  }
+  (modes, shortcuts) = modes_and_shortcuts(items, multiples.twins, groups, span)
+  Pool { items, required: kept, banned, multiples, candidates, modes, spanning, shortcuts }
 }
 
 fn banned_flags(banned: [Int], item_count: Size) -> List<Bool> fails PoolError {
@@ -234,15 +193,6 @@ fn grouped(items: [Item], twins: Twins, candidates: [Int]) -> Groups {
   claim result.member_count() == candidates.size and all_exist(items, result.leaders)
 
   Groups.new(twins, candidates, candidates.map(at => items[at].quality))
-}
-
-// Turns modes that have an entry for each group into ones that have an entry for each candidate.
-fn spread(groups: Groups, modes: [Mode]) -> List<Mode> {
-  proved require every mode in modes { mode.shape.size == groups.count() }
-  claim result.size == modes.size
-    and every mode in result { mode.shape.size == groups.member_count() }
-
-  modes.map(mode => Mode { log_strength: mode.log_strength, shape: groups.spread(mode.shape) })
 }
 
 fn span_of(items: [Item], fixed: [Int], others: [Int]) -> Span {

@@ -21,9 +21,7 @@ test "a refusal says what to change" {
   expect "{NumbersError.bad_number(1)}" == "random number 1 has to be at least 0 and less than 1"
 }
 
-fn Visit.is_quick(self) -> Bool {
-  @all_pushing.rows is :summarized(_) | :whole_pool(_) or @all_pushing.turn is not none
-}
+fn Visit.is_quick(self) -> Bool { @all_pushing.way is not :items(_) }
 
 // Returns 300 items of 12 features, rated 1 to 5, which span `rank` directions.
 fn rated_items(rank: Size) -> List<Item> {

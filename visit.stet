@@ -142,7 +142,7 @@ pub fn Visit.chances(self, size: Int? = none) -> List<F64> fails SizeError {
 
   count = pick_count(size, @required.size, @largest_size())
   kernel = @kernel_for(count)
-  modes = @offer.spread(kernel, kernel.modes.value)
+  modes = kernel.spread(kernel.modes.value)
   item_chances(@offer.pool.items.size, @required, @offer.candidates, modes, count)
 }
 
@@ -225,7 +225,7 @@ fn Visit.subset_for(self, count: Int?, numbers: [F64]) -> List<Int> {
   kernel = @kernel_for(count)
   chosen =
     mixture.choose(kernel.modes.value, count, numbers).map(index => kernel.modes.value[index])
-  modes = @offer.spread(kernel, chosen)
+  modes = kernel.spread(chosen)
   projection =
     Projection.new(modes, List.filled_by(modes.size, index => index), @offer.candidates.size)
   picks = numbers[@offer.room()..][..chosen.size]
