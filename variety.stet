@@ -8,7 +8,7 @@ pub module
 
 must only panic explicitly
 
-part kernel, offer, swap, visit, ways
+part checks, kernel, offer, prepare, swap, visit, ways
 
 import random
 import ./numerics/basis { Basis }
@@ -24,55 +24,6 @@ import ./numerics/twins { Groups, Twins }
 
 // An item spans no volume, and so is never chosen, if its quality is 0 or its features are all 0.
 pub data Item { quality: F64, features: List<F64> }
-
-// Why a pool or a visit couldn't be made. Each case holds the position of an item.
-pub type PoolError =
-  | bad_quality(Int)          // It's negative, infinite or not a number.
-  | bad_feature(Int)          // One is infinite or not a number.
-  | wrong_feature_count(Int)  // It differs from the first item's.
-  | no_such_item(Int)         // It's required, banned or seen, but isn't a position in the list.
-  | required_and_banned(Int)
-  | required_too_alike(Int)  // Its features are all 0, or a mix of the other required items'.
-
-PoolError is Shown {
-  fn text(self) -> Text {
-    match self {
-      :bad_quality(item) => "item {item} needs a finite quality of 0 or more"
-      :bad_feature(item) => "item {item} has a feature that isn't finite"
-      :wrong_feature_count(item) => "item {item} doesn't have the same number of features as item 0"
-      :no_such_item(item) => "there's no item {item}"
-      :required_and_banned(item) => "item {item} is both required and banned"
-      :required_too_alike(item) =>
-        "item {item}'s features add no direction to the other required items'"
-    }
-  }
-}
-
-// Why a size was refused. Each case holds the nearest size that's possible.
-pub type SizeError = too_large(Int) | too_small(Int)
-
-SizeError is Shown {
-  fn text(self) -> Text {
-    match self {
-      :too_large(largest) => "the features support a size of at most {largest}"
-      :too_small(smallest) => "the size has to be at least {smallest}"
-    }
-  }
-}
-
-// Why a list of random numbers was refused.
-pub type NumbersError =
-  | too_few_numbers(Int)  // It holds how many are needed.
-  | bad_number(Int)       // It holds the position of one that isn't at least 0 and less than 1.
-
-NumbersError is Shown {
-  fn text(self) -> Text {
-    match self {
-      :too_few_numbers(needed) => "a draw needs {needed} random numbers"
-      :bad_number(at) => "random number {at} has to be at least 0 and less than 1"
-    }
-  }
-}
 
 // Items that are ready to be drawn from. Making a pool is the slow part, so keep it for many draws.
 pub type Pool {
@@ -125,130 +76,14 @@ pub fn Pool.new(take items: List<Item>, required: [Int] = [], banned: [Int] = []
   }
 
   check_items(items)
-
   is_banned = banned_flags(banned, items.size)
   kept = checked_required(items, required, is_banned)
-
-  var candidates = List<Int>()
-  for at, item in items {
-    if item.quality > 0.0 and not is_banned[at] and not kept.has(at) { candidates.push(at) }
-  }
-
-  multiples = Multiples.new(items.map(item => item.features[..]), feature_count(items))
-  groups = grouped(items, multiples.twins, candidates)
-  span = span_of(items, kept, groups.leaders)
-  check_spanned(span, kept)
-  spanning = span.spanning.map(row => groups.leaders[row])
-  (modes, shortcuts) = modes_and_shortcuts(items, multiples.twins, groups, span)
-  Pool { items, required: kept, banned, multiples, candidates, modes, spanning, shortcuts }
-}
-
-fn banned_flags(banned: [Int], item_count: Size) -> List<Bool> fails PoolError {
-  claim if succeeds { result.size == item_count }
-  claim if succeeds {
-    every at in banned { 0 <= at < item_count and result[at] }
-  }
-
-  claim if succeeds {
-    every at in 0..item_count { result[at] == banned.has(at) }
-  }
-
-  var is_banned = List.filled(item_count, false)
-  for at in banned {
-    if not (0 <= at < item_count) { fail :no_such_item(at) }
-    is_banned[at] = true
-  }
-
-  is_banned
-}
-
-// Returns the required items without repeats. If there are more of them than features, it keeps
-// just one too many. That's enough for `check_spanned` to name one that's a mix of the others.
-fn checked_required(items: [Item], required: [Int], is_banned: [Bool]) -> List<Int>
-    fails PoolError {
-  proved require is_banned.size == items.size
-  claim if succeeds { is_allowed(items, [], result) }
-  claim if succeeds {
-    every at in result { required.has(at) and not is_banned[at] }
-  }
-
-  claim if succeeds and result.size <= feature_count(items) {
-    every at in required { result.has(at) }
-  }
-
-  var kept = List<Int>()
-  for at in required {
-    if not (0 <= at < items.size) { fail :no_such_item(at) }
-    if is_banned[at] { fail :required_and_banned(at) }
-    if kept.size > feature_count(items) or kept.has(at) { continue }
-    if not can_join(items, kept, at) { fail :required_too_alike(at) }
-    kept.push(at)
-  }
-
-  kept
-}
-
-fn grouped(items: [Item], twins: Twins, candidates: [Int]) -> Groups {
-  proved require twins.labels.size == items.size, all_exist(items, candidates)
-  claim result.member_count() == candidates.size and all_exist(items, result.leaders)
-
-  Groups.new(twins, candidates, candidates.map(at => items[at].quality))
-}
-
-fn span_of(items: [Item], fixed: [Int], others: [Int]) -> Span {
-  proved require every item in items { item.features.size == feature_count(items) }
-  proved require all_exist(items, fixed), all_exist(items, others)
-  claim result.frame.rows.size == others.size and result.frame.width <= feature_count(items)
-  claim every row in result.fixed_pivots { 0 <= row < fixed.size }
-  claim every row in result.spanning { 0 <= row < others.size }
-  claim if result.basis is some(made) { made.width == feature_count(items) }
-
-  Span.new(features_of(items, fixed), features_of(items, others), feature_count(items))
-}
-
-fn features_of(items: [Item], positions: [Int]) -> List<[F64]> {
-  proved require all_exist(items, positions)
-
-  positions.map(at => items[at].features[..])
-}
-
-// Checks that each required item, as one of the span's fixed rows, has used up a direction.
-fn check_spanned(span: Span, required: [Int]) fails PoolError {
-  claim succeeds or (fails :required_too_alike(at) and required.has(at))
-  claim if succeeds { required.size <= span.frame.rank }
-
-  for row, at in required {
-    if not span.fixed_pivots.has(row) { fail :required_too_alike(at) }
-  }
-
-  proof pigeonhole(range_list(0, required.size), row => row, span.fixed_pivots)
-}
-
-fn feature_count(items: [Item]) -> Size { items.first()?.features.size else 0 }
-
-fn check_items(items: [Item]) fails PoolError {
-  claim succeeds == is_well_formed(items, [], [])
-  claim if fails problem { problem.is_true_of(items, [], []) }
-
-  for at, item in items {
-    if not item.quality.is_finite() or item.quality < 0.0 { fail :bad_quality(at) }
-    if item.features.size != items[0].features.size { fail :wrong_feature_count(at) }
-    if item.features.any(feature => not feature.is_finite()) { fail :bad_feature(at) }
-  }
+  Pool.prepare(items, kept, banned, is_banned)
 }
 
 // The most items that one draw can have, counting the required ones. It's the number of directions
 // that are spanned by the features of the items that can appear.
 pub fn Pool.largest_size(self) -> Int { @required.size + @modes.value.size }
-
-// Returns how many items a draw of this size adds to the required ones, or none if its size is
-// free.
-fn pick_count(size: Int?, smallest: Size, largest: Int) -> Int? fails SizeError {
-  fixed = try size
-  if fixed > largest { fail :too_large(largest) }
-  if fixed < smallest { fail :too_small(smallest) }
-  fixed - smallest
-}
 
 // Returns each item's chance of being in a draw of this size, or of free size if there's none. They
 // add up to the average size of a draw.
@@ -369,11 +204,6 @@ pub fn Pool.draw_with(self, numbers: [F64], size: Int? = none) -> List<Int>
   count = pick_count(size, @required.size, @largest_size())
   check_numbers(numbers, @numbers_needed())
   @subset_for(count, numbers)
-}
-
-fn check_numbers(numbers: [F64], needed: Int) fails NumbersError {
-  if numbers.size < needed { fail :too_few_numbers(needed) }
-  if numbers.find_where(number => not (0.0 <= number < 1.0)) is some(at) { fail :bad_number(at) }
 }
 
 // There's a number for each mode, and then one for each pick.
