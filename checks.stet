@@ -107,6 +107,13 @@ fn checked_required(items: [Item], required: [Int], is_banned: [Bool]) -> List<I
   kept
 }
 
+// Whether the item isn't in the subset, and isn't identical to one that is.
+fn can_join(items: [Item], subset: [Int], at: Int) -> Bool {
+  proved require 0 <= at < items.size, every other in subset { 0 <= other < items.size }
+
+  subset.all(other => other != at and items[other].features != items[at].features)
+}
+
 // Checks that each required item, as one of the span's fixed rows, has used up a direction.
 fn check_spanned(span: Span, required: [Int]) fails PoolError {
   claim succeeds or (fails :required_too_alike(at) and required.has(at))

@@ -29,7 +29,7 @@ spec fn Way.candidate_count(self) -> Int {
 fn Kernel.new(take plan: Plan, pushing: [Int]) -> Kernel {
   proved require plan.is_consistent()
   claim result.way.candidate_count() == (old plan).candidate_count()
-  claim result.modes.value.size == (old plan).mode_count() and result.pushing == pushing
+  claim result.mode_count() == (old plan).mode_count() and result.pushing == pushing
 
   match take plan {
     :pool_modes(count, modes) => Kernel { way: :pool_modes(count), modes, pushing }
@@ -49,6 +49,11 @@ fn Kernel.new(take plan: Plan, pushing: [Int]) -> Kernel {
     }
   }
 }
+
+fn Kernel.mode_count(self) -> Size { @modes.value.size }
+
+// Whether the shapes already have an entry for each candidate, so that a draw needn't copy them.
+fn Kernel.is_spread(self) -> Bool { @way is :pool_modes(_) }
 
 // Returns some of the kernel's modes, with an entry for each candidate.
 fn Kernel.spread(self, modes: [Mode]) -> List<Mode> {

@@ -16,9 +16,9 @@ type Offer {
 fn Offer.whole(pool: Pool) -> Offer {
   from pool
   claim identical(result.pool, pool) and result.candidates == pool.candidates
-  claim result.room() == pool.modes.value.size
+  claim result.room() == pool.kernel.mode_count()
 
-  unpushed = Plan.pool_modes(pool.candidates.size, pool.modes)
+  unpushed = Plan.pool_modes(pool.candidates.size, pool.kernel.modes)
   Offer { pool, candidates: pool.candidates, spanning: pool.spanning, unpushed }
 }
 
@@ -90,7 +90,7 @@ fn Offer.room(self) -> Int { @unpushed.mode_count() }
 
 spec fn Offer.fits(self, kernel: Kernel) -> Bool {
   kernel.way.candidate_count() == @candidates.size
-    and kernel.modes.value.size <= @room()
+    and kernel.mode_count() <= @room()
     and all_exist(@pool.items, kernel.pushing)
 }
 
@@ -115,14 +115,14 @@ fn Offer.plan(self, fixed: [Int]) -> Plan {
 
 fn Offer.kernel(self, required: [Int], pushing: [Int]) -> Kernel {
   proved require all_exist(@pool.items, required), all_exist(@pool.items, pushing)
-  claim @fits(result) and if pushing.is_empty() { result.modes.value.size == @room() }
+  claim @fits(result) and if pushing.is_empty() { result.mode_count() == @room() }
 
   if pushing.is_empty() { return Kernel.new(@unpushed, []) }
   var kernel = Kernel.new(@plan(required + pushing), pushing)
 
   // Items that are about as close as the tolerance can be counted as one direction without the
   // pushing items, and as two with them. The weakest modes come last.
-  if kernel.modes.value.size > @room() {
+  if kernel.mode_count() > @room() {
     kernel.modes = Frozen.of(kernel.modes.value[..@room()].list())
   }
 
@@ -133,7 +133,7 @@ fn Offer.kernel(self, required: [Int], pushing: [Int]) -> Kernel {
 fn Offer.kernel_for(self, count: Int, required: [Int], entries: [Int]) -> Kernel {
   require 0 <= count <= @room()
   proved require all_exist(@pool.items, required), all_exist(@pool.items, entries)
-  claim @fits(result) and result.modes.value.size >= count
+  claim @fits(result) and result.mode_count() >= count
 
   starts = List.filled_by(entries.size, at => at)
 
@@ -141,7 +141,7 @@ fn Offer.kernel_for(self, count: Int, required: [Int], entries: [Int]) -> Kernel
   for aim in count..@room() + 1 {
     stopped = starts.partition_point(first => @likely_room(required + entries[first..]) < aim)
     kernel = @kernel(required, entries[stopped..])
-    if kernel.modes.value.size >= count { return kernel }
+    if kernel.mode_count() >= count { return kernel }
   }
 
   @kernel(required, [])

@@ -25,7 +25,8 @@ fn Pool.prepare(take items: List<Item>, required: [Int], banned: [Int], is_banne
   check_spanned(span, required)
   spanning = span.spanning.map(row => groups.leaders[row])
   (modes, shortcuts) = modes_and_shortcuts(items, multiples.twins, groups, span)
-  Pool { items, required, banned, multiples, candidates, modes, spanning, shortcuts }
+  kernel = Kernel { way: :pool_modes(candidates.size), modes, pushing: [] }
+  Pool { items, required, banned, multiples, candidates, kernel, spanning, shortcuts }
 }
 
 fn feature_count(items: [Item]) -> Size { items.first()?.features.size else 0 }

@@ -8,7 +8,7 @@ pub module
 
 must only panic explicitly
 
-part checks, kernel, offer, prepare, swap, visit, ways
+part checks, draw, kernel, offer, prepare, swap, visit, ways
 
 import random
 import ./numerics/basis { Basis }
@@ -32,7 +32,7 @@ pub type Pool {
   pub readonly banned: List<Int>,
   multiples: Multiples,   // Which items are twins or multiples of each other.
   candidates: List<Int>,  // The items that a draw may add. A mode has an entry for each.
-  modes: Frozen<List<Mode>>,
+  kernel: Kernel,
   spanning: List<Int>,  // A few candidates that add every direction that they all do.
   shortcuts: Shortcuts,
 }
@@ -43,8 +43,9 @@ pub type Pool {
   claim every at, item in @items {
     @candidates.has(at) == (item.quality > 0.0 and not @banned.has(at) and not @required.has(at))
   }
-  claim every mode in @modes.value { mode.shape.size == @candidates.size }
-  claim @required.size + @modes.value.size <= feature_count(@items)
+  claim @kernel.way is :pool_modes(count) and count == @candidates.size
+  claim @kernel.pushing.is_empty()
+  claim @required.size + @kernel.mode_count() <= feature_count(@items)
   claim is_well_formed(@items, [], @banned) and all_exist(@items, @spanning)
   claim @shortcuts.fit(@items, @candidates.size)
 
@@ -83,7 +84,7 @@ pub fn Pool.new(take items: List<Item>, required: [Int] = [], banned: [Int] = []
 
 // The most items that one draw can have, counting the required ones. It's the number of directions
 // that are spanned by the features of the items that can appear.
-pub fn Pool.largest_size(self) -> Int { @required.size + @modes.value.size }
+pub fn Pool.largest_size(self) -> Int { @required.size + @kernel.mode_count() }
 
 // Returns each item's chance of being in a draw of this size, or of free size if there's none. They
 // add up to the average size of a draw.
@@ -117,36 +118,7 @@ pub fn Pool.chances(self, size: Int? = none) -> List<F64> fails SizeError {
   }
 
   count = pick_count(size, @required.size, @largest_size())
-  item_chances(@items.size, @required, @candidates, @modes.value, count)
-}
-
-fn item_chances(
-  item_count: Size,
-  required: [Int],
-  candidates: [Int],
-  modes: [Mode],
-  count: Int?,
-) -> List<F64> {
-  require 0 <= (count else 0) <= modes.size
-  proved require every at in required + candidates { 0 <= at < item_count }
-  proved require every mode in modes { mode.shape.size == candidates.size }
-  claim result.size == item_count
-  claim every chance in result { 0.0 <= chance <= 1.0 or chance.is_nan() }
-  claim every at in required { result[at] == 1.0 }
-  claim every at in 0..item_count { required.has(at) or candidates.has(at) or result[at] == 0.0 }
-
-  mode_chances = mixture.chances(modes, count)
-  var chances = List.filled(item_count, 0.0)
-  for index, mode in modes {
-    for row, at in candidates {
-      chances[at] += mode_chances[index] * mode.shape[row] * mode.shape[row]
-    }
-  }
-
-  // Rounding can take a certain item's total just past 1.
-  for edit chance in chances { chance = chance.clamp(0.0, 1.0) }
-  for at in required { chances[at] = 1.0 }
-  chances
+  @source().chances(count)
 }
 
 // Draws a subset of this size, or of free size if there's none, and returns its items' positions in
@@ -166,11 +138,11 @@ pub fn Pool.draw(self, edit rng: random.Rng, size: Int? = none) -> List<Int> fai
   claim succeeds == @supports(size)
 
   count = pick_count(size, @required.size, @largest_size())
-  @subset_for(count, List.filled_by(@numbers_needed(), _ => rng.float()))
+  @source().subset(count, List.filled_by(@numbers_needed(), _ => rng.float()))
 }
 
 // How many random numbers `draw_with` needs.
-pub fn Pool.numbers_needed(self) -> Int { 2 * @modes.value.size }
+pub fn Pool.numbers_needed(self) -> Int { 2 * @kernel.mode_count() }
 
 // Like `draw`, but with random numbers of your own, which should be independent and spread evenly
 // from 0 up to 1. The same numbers give the same subset.
@@ -203,111 +175,20 @@ pub fn Pool.draw_with(self, numbers: [F64], size: Int? = none) -> List<Int>
 
   count = pick_count(size, @required.size, @largest_size())
   check_numbers(numbers, @numbers_needed())
-  @subset_for(count, numbers)
+  @source().subset(count, numbers)
 }
 
-// There's a number for each mode, and then one for each pick.
-fn Pool.subset_for(self, count: Int?, numbers: [F64]) -> List<Int> {
-  require numbers.size >= @numbers_needed()
-  require 0 <= (count else 0) <= @modes.value.size
-  claim is_allowed(@items, @banned, result) and result.is_sorted()
-  claim every at in @required { result.has(at) }
-  claim every at in result { @required.has(at) or @items[at].quality > 0.0 }
-  claim if count is some(fixed) { result.size == @required.size + fixed }
-  claim result.size <= @largest_size()
+fn Pool.source(self) -> Source {
+  from self
 
-  chosen = mixture.choose(@modes.value, count, numbers)
-  projection = Projection.new(@modes.value, chosen, @candidates.size)
-  picks = numbers[@modes.value.size..][..chosen.size]
-  picked(@items, @required, [], [], @candidates, projection, picks)
-}
-
-// Returns the required items, and a candidate for each number. The projection has a row for each
-// candidate, and a mode for each number.
-fn picked(
-  items: [Item],
-  required: [Int],
-  pushing: [Int],
-  seen: [Int],
-  candidates: [Int],
-  take projection: Projection,
-  numbers: [F64],
-) -> List<Int> {
-  proved require is_allowed(items, [], required),
-    all_exist(items, pushing),
-    all_exist(items, seen),
-    all_exist(items, candidates)
-  proved require every item in items { item.features.size == feature_count(items) }
-  proved require projection.weights.size == candidates.size
-  claim is_allowed(items, [], result) and result.is_sorted()
-  claim every at in required { result.has(at) }
-  claim every at in result {
-    required.has(at) or (candidates.has(at) and is_new(items, seen, at))
+  Source {
+    items: @items,
+    required: @required,
+    seen: [],
+    candidates: @candidates,
+    kernel: @kernel,
+    room: @kernel.mode_count(),
   }
-
-  claim result.size == required.size + numbers.size
-
-  var subset = copy required, picks = 0
-
-  // Each pass rules out a row, so there are always enough passes.
-  for ruled_out in 0..candidates.size + 1 {
-    invariant subset.size == required.size + picks and picks <= numbers.size
-    invariant is_allowed(items, [], subset) and subset[..required.size] == required
-    invariant projection.rows_left() <= candidates.size - ruled_out
-
-    if picks == numbers.size { break }
-    row = projection.propose(numbers[picks])
-    at = candidates[row]
-
-    // An item has no weight if it's identical to one that's in the subset or was seen, but we don't
-    // leave those rules to the arithmetic.
-    if can_join(items, subset, at) and can_join(items, seen, at) {
-      projection.pick(row)
-      subset.push(at)
-      picks += 1
-    }
-
-    projection.rule_out(row)
-  }
-
-  if not projection.is_doubtful { return subset.sorted() }
-
-  // Each pass leaves the subset with one more direction.
-  for _ in numbers {
-    invariant subset.size == required.size + numbers.size
-    invariant is_allowed(items, [], subset) and subset[..required.size] == required
-    invariant every at in subset {
-      required.has(at) or (candidates.has(at) and is_new(items, seen, at))
-    }
-
-    (place, at) = repair(items, required + pushing, subset[required.size..], candidates) else break
-    if not (can_join(items, subset, at) and can_join(items, seen, at)) { break }
-    subset[required.size + place] = at
-  }
-
-  subset.sorted()
-}
-
-// Goes back to the features to find a pick that adds no volume. Returns its place, and the
-// candidate that would add the most instead, if any would. Such a pick only had the chance of a
-// rounding error, so its replacement needn't be random.
-fn repair(items: [Item], fixed: [Int], picks: [Int], candidates: [Int]) -> (Int, Int)? {
-  proved require every item in items { item.features.size == feature_count(items) }
-  proved require all_exist(items, fixed), all_exist(items, picks), all_exist(items, candidates)
-  claim if result is some((place, at)) { 0 <= place < picks.size and candidates.has(at) }
-
-  width = feature_count(items)
-  place = try find_mix(features_of(items, fixed), features_of(items, picks), width)
-  gaps = distances(features_of(items, fixed + picks), features_of(items, candidates), width)
-  rows = List.filled_by(gaps.size, row => row).filter(row => gaps[row] > 0.0)
-  best = try rows.max_by(row => items[candidates[row]].quality.ln() + gaps[row].ln())
-  (place, candidates[best])
-}
-
-fn can_join(items: [Item], subset: [Int], at: Int) -> Bool {
-  proved require 0 <= at < items.size, every other in subset { 0 <= other < items.size }
-
-  subset.all(other => other != at and items[other].features != items[at].features)
 }
 
 // The claims above are written in terms of these definitions.

@@ -142,16 +142,15 @@ pub fn Visit.chances(self, size: Int? = none) -> List<F64> fails SizeError {
 
   count = pick_count(size, @required.size, @largest_size())
   kernel = @kernel_for(count)
-  modes = kernel.spread(kernel.modes.value)
-  item_chances(@offer.pool.items.size, @required, @offer.candidates, modes, count)
+  @source(kernel.value).chances(count)
 }
 
 // Returns the kernel for a draw that adds this many items to the required ones.
 fn Visit.kernel_for(self, count: Int?) -> Frozen<Kernel> {
   require 0 <= (count else 0) <= @offer.room()
-  claim @offer.fits(result.value) and result.modes.value.size >= (count else 0)
+  claim @offer.fits(result.value) and result.mode_count() >= (count else 0)
 
-  if count is some(fixed) and fixed > @all_pushing.modes.value.size {
+  if count is some(fixed) and fixed > @all_pushing.mode_count() {
     Frozen.of(@offer.kernel_for(fixed, @required, @seen.last_items(@recent)))
   } else {
     @all_pushing
@@ -215,7 +214,7 @@ pub fn Visit.draw_with(self, numbers: [F64], size: Int? = none) -> List<Int>
   @subset_for(count, numbers)
 }
 
-// There's a number for each mode, and then one for each pick.
+// Returns the required items and this many more, or a free number of them.
 fn Visit.subset_for(self, count: Int?, numbers: [F64]) -> List<Int> {
   require numbers.size >= @numbers_needed()
   require 0 <= (count else 0) <= @offer.room()
@@ -223,13 +222,20 @@ fn Visit.subset_for(self, count: Int?, numbers: [F64]) -> List<Int> {
   claim if count is some(fixed) { result.size == @required.size + fixed }
 
   kernel = @kernel_for(count)
-  chosen =
-    mixture.choose(kernel.modes.value, count, numbers).map(index => kernel.modes.value[index])
-  modes = kernel.spread(chosen)
-  projection =
-    Projection.new(modes, List.filled_by(modes.size, index => index), @offer.candidates.size)
-  picks = numbers[@offer.room()..][..chosen.size]
-  picked(@offer.pool.items, @required, kernel.pushing, @seen, @offer.candidates, projection, picks)
+  @source(kernel.value).subset(count, numbers)
+}
+
+fn Visit.source(self, kernel: Kernel) -> Source {
+  proved require @offer.fits(kernel)
+
+  Source {
+    items: @offer.pool.items,
+    required: @required,
+    seen: @seen,
+    candidates: @offer.candidates,
+    kernel,
+    room: @offer.room(),
+  }
 }
 
 // The claims above are written in terms of these definitions.
