@@ -22,16 +22,23 @@ fn Offer.whole(pool: Pool) -> Offer {
   Offer { pool, candidates: pool.candidates, spanning: pool.spanning, unpushed }
 }
 
-// Offers each of the pool's candidates that isn't shut out.
-fn Offer.new(pool: Pool, required: [Int], is_shut_out: [Bool]) -> Offer fails PoolError {
+// Offers the pool's candidates, except for banned ones and multiples of seen or required ones.
+fn Offer.new(pool: Pool, required: [Int], banned: [Int], seen: [Int]) -> Offer fails PoolError {
   from pool
-  proved require is_shut_out.size == pool.items.size, all_exist(pool.items, required)
+  proved require all_exist(pool.items, required),
+    all_exist(pool.items, banned),
+    all_exist(pool.items, seen)
   claim succeeds or (fails :required_too_alike(at) and required.has(at))
   claim if succeeds { identical(result.pool, pool) }
   claim if succeeds { required.size + result.room() <= feature_count(pool.items) }
   claim if succeeds {
-    every at in result.candidates { pool.candidates.has(at) and not is_shut_out[at] }
+    every at in result.candidates {
+      pool.candidates.has(at) and not banned.has(at) and not seen.has(at)
+    }
   }
+
+  var is_shut_out = pool.multiples.flags_for(seen + required)
+  for at in banned { is_shut_out[at] = true }
 
   (open, remainder) = pool.open_to_shortcut(is_shut_out)
   if pool.shortcut_plan(open, remainder, required, needed: required.size) is some(unpushed) {

@@ -157,12 +157,10 @@ fn Visit.after_dismissing(self, page: [Int], dismissed: Int) -> Visit fails Pool
   offer = if @offer.beside(kept + [dismissed]) is some(quick) and quick.room() > 0 {
     quick
   } else {
-    Offer.new(pool, kept, pool.shut_out_flags(@banned, seen + kept))
+    Offer.new(pool, kept, @banned, seen)
   }
 
-  pushing = seen.last_items(@recent + 1)
-  all_pushing = Frozen.of(offer.kernel(kept, pushing))
-  Visit { required: kept, banned: @banned, seen, recent: pushing.size, offer, all_pushing }
+  Visit.from_offer(offer, kept, @banned, seen, @recent + 1)
 }
 
 // The claims above are written in terms of these definitions.

@@ -87,26 +87,33 @@ pub fn Visit.new(
   offer = if kept.size == pool.required.size and banned.is_empty() and seen.is_empty() {
     Offer.whole(pool)
   } else {
-    // A required item's multiples can't be drawn either.
-    Offer.new(pool, kept, pool.shut_out_flags(all_banned, seen + kept))
+    Offer.new(pool, kept, all_banned, seen)
   }
 
-  pushing = seen.last_items(recent)
-  all_pushing = Frozen.of(offer.kernel(kept, pushing))
-  Visit { required: kept, banned: all_banned, seen, recent: pushing.size, offer, all_pushing }
+  Visit.from_offer(offer, kept, all_banned, seen, recent)
 }
 
-// Returns whether each item is banned, or is one of these or a multiple of one.
-fn Pool.shut_out_flags(self, banned: [Int], positions: [Int]) -> List<Bool> {
-  proved require all_exist(@items, banned), all_exist(@items, positions)
-  claim result.size == @items.size
-  claim every at in 0..@items.size {
-    if banned.has(at) or positions.has(at) { result[at] }
+// The last `recent` of the seen items push, or all of them if there are fewer.
+fn Visit.from_offer(
+  take offer: Offer,
+  required: [Int],
+  banned: [Int],
+  seen: [Int],
+  recent: Int,
+) -> Visit {
+  from offer
+  proved require recent >= 0, is_allowed(offer.pool.items, banned, required)
+  proved require all_exist(offer.pool.items, banned), all_exist(offer.pool.items, seen)
+  proved require every at in offer.candidates {
+    offer.pool.items[at].quality > 0.0 and not banned.has(at) and not seen.has(at)
   }
 
-  var is_shut_out = @multiples.flags_for(positions)
-  for at in banned { is_shut_out[at] = true }
-  is_shut_out
+  claim identical(result.offer, old offer)
+  claim result.required == required and result.banned == banned and result.seen == seen
+
+  pushing = seen.last_items(recent)
+  all_pushing = Frozen.of(offer.kernel(required, pushing))
+  Visit { required, banned, seen, recent: pushing.size, offer, all_pushing }
 }
 
 // The most items that one draw can have, counting the required ones. Pushing doesn't lower it.
