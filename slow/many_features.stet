@@ -1,12 +1,14 @@
 // Checks the times of visits to pools with thousands of features, against that of a new pool.
+// It takes minutes as a script, so it's here for you to build and run by hand.
 
 import random
 import variety { Item, Pool, Visit }
 import /test/paging
+import /test/samples
 
 fn main() {
   var rng = random.new(1)
-  (pool, pool_time) = paging.timed_pool(articles(1_000, 20_000, edit rng))
+  (pool, pool_time) = paging.timed_pool(samples.articles(1_000, :equal, edit rng))
   check_first_visit(pool, pool_time / 20)
   paging.check_pages(pool, 2, pool_time / 2)
 
@@ -16,13 +18,6 @@ fn main() {
   }))
 
   check_first_visit(embedded, embedded_time / 20)
-}
-
-fn articles(count: Size, word_count: Size, edit rng: random.Rng) -> List<Item> {
-  List.filled_by(count, _ => Item {
-    quality: F64(rng.between(1, 5)),
-    features: List.filled_by(word_count, _ => if rng.chance(0.01) { 1.0 } else { 0.0 }),
-  })
 }
 
 fn check_first_visit(pool: Pool, limit: Duration) {

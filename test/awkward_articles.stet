@@ -2,8 +2,9 @@
 // than items, with each kind of item and list that could defeat a shortcut.
 
 import random
-import variety { Item, Pool, Visit }
+import variety { Pool, Visit }
 import ./paging
+import ./samples
 
 type Oddity = plain | blank | twin | scaled_copy | sum | ranked | required | withdrawn
 
@@ -11,12 +12,12 @@ fn main() {
   var rng = random.new(1)
   for oddity in Oddity.all {
     Log.line("{oddity.name} articles")
-    var items = List.filled_by(250, at => Item {
-      quality: if oddity == :ranked { 1.0 / F64(at + 1).powi(3) } else { F64(rng.between(1, 5)) },
-      features: List.filled_by(20_000, _ => if rng.chance(0.01) { rng.float() } else { 0.0 }),
-    })
+    var items = samples.articles(250, :varied, edit rng)
+    if oddity == :ranked {
+      for at in 0..items.size { items[at].quality = 1.0 / F64(at + 1).powi(3) }
+    }
 
-    items[0].features = List.filled_by(20_000, word => match oddity {
+    items[0].features = List.filled_by(samples.word_count, word => match oddity {
       :blank => 0.0
       :twin => items[1].features[word]
       :scaled_copy => 0.3 * items[1].features[word]

@@ -2,6 +2,7 @@
 
 import random
 import variety { Item, Pool, Visit }
+import ./samples { Imbalance }
 
 // Returns a pool, and how long it took to make.
 pub fn timed_pool(take items: List<Item>) -> (Pool, Duration) {
@@ -44,7 +45,11 @@ pub fn check_pages(pool: Pool, page_count: Int, limit: Duration) {
 }
 
 // Checks that 20 pages and their swaps each take at most a twentieth of a pool of 100,000's time.
-pub fn check_catalog(item_at: fn(Int) -> Item) {
-  (pool, pool_time) = timed_pool(List.filled_by(100_000, at => item_at(at)))
+//
+// Each imbalance has a script of its own, named *_paging.stet. One takes about half a minute, and a
+// script that takes over a minute belongs in slow/, which the gate doesn't run.
+pub fn check_catalog(imbalance: Imbalance) {
+  var rng = random.new(1)
+  (pool, pool_time) = timed_pool(samples.imbalanced(imbalance, edit rng))
   check_pages(pool, 20, pool_time / 20)
 }

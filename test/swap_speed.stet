@@ -2,17 +2,13 @@
 // features in 50 clusters. They're rated 1 to 5, or else a few are far better than the rest.
 
 import random
-import variety { Item, Pool, Visit }
+import variety { Pool, Visit }
+import ./samples { Qualities, Visitor }
 
 fn main() {
   var rng = random.new(1)
-  centers = List.filled_by(50, _ => List.filled_by(128, _ => rng.normal()))
-  for has_bestsellers in [false, true] {
-    pool = Pool.new(List.filled_by(50_000, at => Item {
-      quality: if has_bestsellers { 1.0 / F64(at + 1) } else { 1.0 + 4.0 * rng.float() },
-      features: centers[at % 50].map(center => center + 0.3 * rng.normal()),
-    }))
-
+  for qualities in Qualities.all {
+    pool = Pool.new(samples.clustered(50_000, noise: 0.3, qualities, edit rng))
     check_times(pool, edit rng)
   }
 }
@@ -20,8 +16,7 @@ fn main() {
 fn check_times(pool: Pool, edit rng: random.Rng) {
   var visit_times = List<Duration>(), swap_times = List<Duration>()
   for _ in 0..15 {
-    others = rng.sample(List.filled_by(pool.items.size, at => at), 602)
-    (required, banned, seen) = (others[..2], others[2..102], others[102..])
+    Visitor { required, banned, seen } = samples.visitor(pool.items.size, edit rng)
     var start = Clock.monotonic()
     visit = Visit.new(pool, required, banned, seen, recent: 10)
     page = visit.draw(edit rng, size: 10)

@@ -2,28 +2,22 @@
 // items of 128 features in 50 clusters.
 
 import random
-import variety { Item, Pool, Visit }
+import variety { Visit }
+import ./paging
+import ./samples { Visitor }
 
 fn main() {
   var rng = random.new(1)
-  centers = List.filled_by(50, _ => List.filled_by(128, _ => rng.normal()))
-  items = List.filled_by(100_000, at => Item {
-    quality: 1.0 + 4.0 * rng.float(),
-    features: centers[at % 50].map(center => center + 0.1 * rng.normal()),
-  })
-
-  var start = Clock.monotonic()
-  pool = Pool.new(items)
-  pool_time = Clock.monotonic() - start
+  (pool, pool_time) = paging.timed_pool(samples.clustered(100_000, noise: 0.1, :rated, edit rng))
 
   var times = List<Duration>()
   for _ in 0..9 {
-    others = rng.sample(List.filled_by(100_000, at => at), 602)
-    (required, banned, seen) = (others[..2], others[2..102], others[102..])
+    Visitor { required, banned, seen } = samples.visitor(pool.items.size, edit rng)
     start = Clock.monotonic()
     page = Visit.new(pool, required, banned, seen, recent: 10).draw(edit rng, size: 10)
     times.push(Clock.monotonic() - start)
-    if page.size != 10 or page.filter(at => others.has(at)) != required.sorted() {
+    listed = required + banned + seen
+    if page.size != 10 or page.filter(at => listed.has(at)) != required.sorted() {
       panic("{page} breaks a rule")
     }
   }
