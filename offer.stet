@@ -95,6 +95,13 @@ fn Offer.remainder(self) -> Remainder? {
 // The most items that a draw can take from the offer.
 fn Offer.room(self) -> Int { @unpushed.mode_count() }
 
+// No candidate is banned or seen, or has a quality of 0.
+spec fn Offer.leaves_out(self, banned: [Int], seen: [Int]) -> Bool {
+  every at in @candidates {
+    @pool.items[at].quality > 0.0 and not banned.has(at) and not seen.has(at)
+  }
+}
+
 spec fn Offer.fits(self, kernel: Kernel) -> Bool {
   kernel.way.candidate_count() == @candidates.size
     and kernel.mode_count() <= @room()

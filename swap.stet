@@ -149,18 +149,24 @@ fn Visit.after_dismissing(self, page: [Int], dismissed: Int) -> Visit fails Pool
     or (fails :required_too_alike(at) and @keeps(page, dismissed, at))
 
   pool = @offer.pool
-  seen = @seen + [dismissed]
   is_banned = banned_flags(@banned, pool.items.size)
   kept = checked_required(pool.items, @required + page.filter(at => at != dismissed), is_banned)
+  offer = @offer_beside(kept, dismissed)
+  Visit.from_offer(offer, kept, @banned, @seen + [dismissed], @recent + 1)
+}
 
-  // If there's room beside the dismissed item, it never has to stop pushing for one new item.
-  offer = if @offer.beside(kept + [dismissed]) is some(quick) and quick.room() > 0 {
-    quick
-  } else {
-    Offer.new(pool, kept, @banned, seen)
+// Returns what could take the dismissed item's place, beside the items that are kept.
+fn Visit.offer_beside(self, kept: [Int], dismissed: Int) -> Offer fails PoolError {
+  from self
+  proved require all_exist(@items(), kept), 0 <= dismissed < @items().size
+  claim succeeds or (fails :required_too_alike(at) and kept.has(at))
+  claim if succeeds {
+    identical(result.pool, @offer.pool) and result.leaves_out(@banned, @seen + [dismissed])
   }
 
-  Visit.from_offer(offer, kept, @banned, seen, @recent + 1)
+  // If there's room beside the dismissed item, it never has to stop pushing for one new item.
+  if @offer.beside(kept + [dismissed]) is some(quick) and quick.room() > 0 { return quick }
+  Offer.new(@offer.pool, kept, @banned, @seen + [dismissed])
 }
 
 // The claims above are written in terms of these definitions.

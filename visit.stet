@@ -24,9 +24,7 @@ pub type Visit {
 }
   claim is_allowed(@items(), @banned, @required) and all_exist(@items(), @seen)
   claim all_exist(@items(), @banned)
-  claim every at in @offer.candidates {
-    @items()[at].quality > 0.0 and not @banned.has(at) and not @seen.has(at)
-  }
+  claim @offer.leaves_out(@banned, @seen)
   claim @offer.fits(@all_pushing.value)
 
 // The required and banned items join the pool's. A seen item is shut out unless it's required, and
@@ -104,10 +102,7 @@ fn Visit.from_offer(
   from offer
   proved require recent >= 0, is_allowed(offer.pool.items, banned, required)
   proved require all_exist(offer.pool.items, banned), all_exist(offer.pool.items, seen)
-  proved require every at in offer.candidates {
-    offer.pool.items[at].quality > 0.0 and not banned.has(at) and not seen.has(at)
-  }
-
+  proved require offer.leaves_out(banned, seen)
   claim identical(result.offer, old offer)
   claim result.required == required and result.banned == banned and result.seen == seen
 
