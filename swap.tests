@@ -1,10 +1,11 @@
 // Generated swaps, compared with the model, or in larger pools with a new visit.
 
-import ./tests/any_visit { possible_request, visit_for }
-import ./tests/cases { expect_near }
-import ./tests/larger { Kind, items_of }
+import ./tests/expectations { allowed_error, expect_frequencies, expect_near }
+import ./tests/generators {
+  any_items, any_request, awkward_items, outside_tolerance, possible_request, visit_for,
+}
 import ./tests/model { Request, Whole }
-import ./tests/near_twins
+import ./tests/samples { Kind, items_of }
 
 // Returns each item's chance of being on the page that a swap gives.
 fn Visit.swap_chances(self, page: [Int], dismissed: Int) -> List<F64> {
@@ -27,7 +28,7 @@ fn any_swap(request: Request, edit rng: random.Rng) -> (List<Int>, Int) {
 
 fn possible_swap(edit rng: random.Rng) -> (Pool, Request, List<Int>, Int) {
   loop {
-    (pool, request) = possible_request(cases.awkward_items(edit rng), edit rng)
+    (pool, request) = possible_request(awkward_items(edit rng), edit rng)
     (page, dismissed) = any_swap(request, edit rng)
     if not request.swaps(page, dismissed).is_empty() { return (pool, request, page, dismissed) }
   }
@@ -36,7 +37,7 @@ fn possible_swap(edit rng: random.Rng) -> (Pool, Request, List<Int>, Int) {
 test "a swap is refused just when the model has no page, and else has its chances" (seed: Int) {
   var rng = random.new(seed)
   for _ in 0..5 {
-    (wholes, gap) = any_visit.items_outside_tolerance(edit rng)
+    (wholes, gap) = outside_tolerance(any_items, edit rng)
     (pool, request) = possible_request(wholes, edit rng)
     visit = visit_for(pool, request)
     for _ in 0..4 {
@@ -49,7 +50,7 @@ test "a swap is refused just when the model has no page, and else has its chance
 
       expect pages.any(possible => possible.members == swapped)
       expected = model.item_chances(pages, wholes.size)
-      expect_near(visit.swap_chances(page, dismissed), expected, near_twins.allowed_error(gap))
+      expect_near(visit.swap_chances(page, dismissed), expected, allowed_error(gap))
     }
   }
 }
@@ -59,7 +60,7 @@ test "swapped pages come up in proportion to their squared volumes" {
   (pool, request, page, dismissed) = possible_swap(edit rng)
   visit = visit_for(pool, request)
   pages = request.swaps(page, dismissed)
-  cases.expect_frequencies(pages, () => visit.swap(edit rng, page, dismissed))
+  expect_frequencies(pages, () => visit.swap(edit rng, page, dismissed))
 }
 
 fn distance(wholes: [Whole], at: Int, others: [Int]) -> F64 {
@@ -72,8 +73,8 @@ test "however near the twins are, a swap is only refused for items within the to
 ) {
   var rng = random.new(seed)
   for _ in 0..20 {
-    wholes = any_visit.any_items(edit rng)
-    (pool, request) = any_visit.any_request(wholes, edit rng)
+    wholes = any_items(edit rng)
+    (pool, request) = any_request(wholes, edit rng)
     visit = visit_for(pool, Request { ..request, seen: [] }) catch _ { continue }
     (page, dismissed) = any_swap(request, edit rng)
     kept = Set.of(request.required + page.filter(at => at != dismissed)).keys()

@@ -1,6 +1,6 @@
 // Generated catalogs, in which paging should never have to start again from the items.
 
-import ./tests/cases { expect_near }
+import ./tests/expectations { expect_near }
 
 // Returns the chances that a new pool gives, with the pushing items required and then left out.
 fn chances_from_new_pool(visit: Visit, size: Int) -> List<F64> {

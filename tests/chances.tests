@@ -1,7 +1,9 @@
 import random
 import variety { Pool }
-import ./cases { expect_near, item }
+import ./expectations { expect_near }
+import ./generators { awkward_pool }
 import ./model
+import ./samples { item }
 
 test "an item that's unlike the rest has odds of its quality squared" {
   pool = Pool.new([item([5.0, 0.0], 1.0), item([0.0, 0.1], 3.0), item([0.0, 0.0], 9.0)])
@@ -57,7 +59,7 @@ test "an item that's all but a mix of near twins is drawn if the size needs it" 
 test "chances match a sum over every subset" (seed: Int) {
   var rng = random.new(seed)
   for _ in 0..20 {
-    (pool, subsets) = cases.awkward_pool(edit rng)
+    (pool, subsets) = awkward_pool(edit rng)
     expect_near(pool.chances(), model.item_chances(subsets, pool.items.size))
     for size in pool.required.size..=pool.largest_size() {
       expect_near(

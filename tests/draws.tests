@@ -1,17 +1,19 @@
 import random
 import variety { Pool, SizeError }
-import ./cases { edgy_numbers, expect_frequencies, item }
+import ./expectations { expect_frequencies }
+import ./generators { awkward_pool, edgy_numbers }
 import ./model
+import ./samples { item }
 
 test "subsets of free size come up in proportion to their squared volumes" {
   var rng = random.new(each(0..100))
-  (pool, subsets) = cases.awkward_pool(edit rng)
+  (pool, subsets) = awkward_pool(edit rng)
   expect_frequencies(subsets, () => pool.draw(edit rng))
 }
 
 test "subsets of a fixed size come up in proportion to their squared volumes" {
   var rng = random.new(each(0..100))
-  (pool, subsets) = cases.awkward_pool(edit rng)
+  (pool, subsets) = awkward_pool(edit rng)
   for size in pool.required.size..=pool.largest_size() {
     expect_frequencies(model.of_size(subsets, size), () => pool.draw(edit rng, size))
   }
@@ -22,7 +24,7 @@ test "your own numbers give the subset that a generator's do, and extra ones are
   seed: Int,
 ) {
   var rng = random.new(seed)
-  (pool, _) = cases.awkward_pool(edit rng)
+  (pool, _) = awkward_pool(edit rng)
   for size in [none, some(rng.between(pool.required.size, pool.largest_size()))] {
     var same_rng = copy rng
     numbers = List.filled_by(pool.numbers_needed() + 3, _ => same_rng.float())
@@ -42,7 +44,7 @@ test "a pool with no items has only the empty draw" {
 
 test "no random numbers give a subset without volume" (seed: Int) {
   var rng = random.new(seed)
-  (pool, subsets) = cases.awkward_pool(edit rng)
+  (pool, subsets) = awkward_pool(edit rng)
   for _ in 0..50 {
     drawn = pool.draw_with(edgy_numbers(edit rng, pool.numbers_needed()))
     expect subsets.any(subset => subset.members == drawn)

@@ -2,28 +2,9 @@
 
 import random
 import variety { Item, Pool }
-import ./cases { expect_near, item }
-
-pub type Kind = scattered | clustered | one_hot | smooth | staircase | flat
-
-// Returns 120 items of 40 features each.
-pub fn items_of(kind: Kind, quality_spread: F64, edit rng: random.Rng) -> List<Item> {
-  centers = List.filled_by(5, _ => List.filled_by(40, _ => rng.normal()))
-  List.filled_by(120, row => {
-    (x, y) = (rng.normal(), rng.normal())
-    features = List.filled_by(40, at => match kind {
-      :scattered => rng.normal()
-      :clustered => centers[row % 5][at] + 1e-6 * rng.normal()
-      :one_hot => if at == row % 40 { 1.0 } else { 0.0 }
-      // These two have directions of every strength, down to rounding error.
-      :smooth => (-(F64(at) / 10.0 - F64(row) / 30.0).powi(2)).exp()
-      :staircase => if at < row % 40 { -1.0 } else if at == row % 40 { 1.0 } else { 0.0 }
-      :flat => x * centers[0][at] + y * centers[1][at]
-    })
-
-    item(features, 10.0.pow(quality_spread * (2.0 * rng.float() - 1.0)))
-  })
-}
+import ./expectations { expect_count, expect_near }
+import ./generators { edgy_numbers }
+import ./samples { Kind, item, items_of }
 
 // The textbook formula for a free size: the chances are 1 less the diagonal of the inverse of L +
 // I.
@@ -83,7 +64,7 @@ test "a draw of the largest size doesn't run out of items, whatever its numbers"
   for numbers in [
     List.filled(count, 0.0),
     List.filled(count, 1.0.nextafter(0.0)),
-    cases.edgy_numbers(edit rng, count),
+    edgy_numbers(edit rng, count),
   ] {
     expect pool.draw_with(numbers, size).size == size
   }
@@ -118,7 +99,7 @@ test "items appear as often as their reported chances" {
     for at in pool.draw(edit rng, size) { counts[at] += 1 }
   }
 
-  for at, chance in pool.chances(size) { cases.expect_count(counts[at], draw_count, chance) }
+  for at, chance in pool.chances(size) { expect_count(counts[at], draw_count, chance) }
 }
 
 test "scaling every quality leaves a fixed size's chances as they were" {

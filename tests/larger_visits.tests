@@ -3,9 +3,9 @@
 import cores
 import random
 import variety { Pool, Visit }
-import ./cases { expect_near }
-import ./larger { Kind, items_of }
-import ./twins { leaning_items }
+import ./expectations { expect_near }
+import ./generators { edgy_numbers }
+import ./samples { Kind, item, items_of, leaning_items }
 
 test "with nothing seen, a visit to any kind of pool answers as a new pool does" {
   var rng = random.new(1)
@@ -39,7 +39,7 @@ test "a visitor can page through a pool until nothing is left, and never sees a 
     visit = Visit.new(pool, seen: seen, recent: 10)
     if visit.largest_size() == 0 { break }
     size = min(10, visit.largest_size())
-    page = visit.draw_with(cases.edgy_numbers(edit rng, visit.numbers_needed()), size)
+    page = visit.draw_with(edgy_numbers(edit rng, visit.numbers_needed()), size)
     expect page.size == size
     seen += page
   }
@@ -107,10 +107,8 @@ test "a visitor can dismiss items until none is left, and never sees one again, 
 test "a visit may ban some of an item's twins and keep the others" {
   var rng = random.new(1)
   products = items_of(:scattered, 0.35, edit rng)
-  items = List.filled_by(
-    each(150, 360),
-    at => cases.item(products[at % 120].features, 1.0 + 4.0 * rng.float()),
-  )
+  items =
+    List.filled_by(each(150, 360), at => item(products[at % 120].features, 1.0 + 4.0 * rng.float()))
   banned = rng.sample(List.filled_by(items.size, at => at), 60)
   pool = Pool.new(items)
   expect_near(
@@ -122,7 +120,7 @@ test "a visit may ban some of an item's twins and keep the others" {
 // In this order each item seems to add a direction, but by their qualities one doesn't.
 test "a visit matches a new pool when leaning items only seem to be independent" {
   set_time_limit(120s)
-  var items = leaning_items(260, 0.125) + [cases.item(List.filled(261, 0.0))]
+  var items = leaning_items(260, 0.125) + [item(List.filled(261, 0.0))]
   for at in 0..items.size { items[at].quality = 1.0 + 0.01 * F64(at) }
   joined = Pool.new(items, banned: [261])
   pool = Pool.new(items)

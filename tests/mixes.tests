@@ -3,8 +3,10 @@
 
 import random
 import variety { Pool }
-import ./cases { expect_near, item }
+import ./expectations { expect_fair_verdict, expect_near }
+import ./generators { twins_and_mixes }
 import ./model { Whole }
+import ./samples { item }
 
 test "the difference of required near twins is ruled out, even if another item is close to it" {
   // At 1e5, item 2's own distance from the twins' span is too small to be told from rounding error.
@@ -41,33 +43,12 @@ test "a mix is ruled out even if no one step takes it sharply nearer to the span
   expect chances[3] + chances[4] <= 1.0 + 1e-10
 }
 
-fn plus(large: [Int], factor: Int, small: [Int]) -> List<Int> {
-  List.filled_by(large.size, at => factor * large[at] + small[at])
-}
-
-// Returns two near twins, and then some of these in any order: their difference, two other items,
-// and mixes of the difference with a little of one or both of those.
-pub fn twins_and_mixes(edit rng: random.Rng) -> List<List<Int>> {
-  width = rng.between(3, 5)
-  [base, difference, second, third] = List.filled_by(
-    4,
-    _ => List.filled_by(width, _ => rng.between(-9, 9)),
-  ) else panic("there are four")
-  twin = plus(base, 10.pow(rng.between(5, 8)), List.filled(width, 0))
-  mix = plus(difference, 10.pow(rng.between(1, 6)), second)
-  others = [difference, second, third, mix, plus(mix, 10.pow(rng.between(1, 4)), third)]
-  unrelated = List.filled_by(width, _ => rng.between(-9, 9))
-  [twin, plus(twin, 1, difference)]
-    + rng.sample(others, rng.between(2, 5))
-    + [plus(twin, 1, unrelated)]
-}
-
 // The qualities are so high that any rounding error that passes for volume will be drawn.
 test "a draw of free size has some volume, whatever is mixed with required near twins" (seed: Int) {
   var rng = random.new(seed)
   for _ in 0..5 {
     wholes = twins_and_mixes(edit rng).map(features => Whole { quality: 1e30, features })
-    cases.expect_fair_verdict(wholes, [0, 1])
+    expect_fair_verdict(wholes, [0, 1])
     pool = Pool.new(model.as_items(wholes), required: [0, 1]) catch :required_too_alike(_) {
       continue
     }

@@ -3,7 +3,8 @@
 import math
 import random
 import variety { Pool, Visit }
-import ./cases { expect_near, item }
+import ./expectations { expect_near }
+import ./samples { item }
 
 test "a decimal multiple of a seen or dismissed item is shut out, unless it's required" {
   multiple = each([0.3, 0.6, 0.9], [-0.3, -0.6, -0.9])

@@ -2,37 +2,16 @@
 
 import random
 import variety { Pool }
-import ./cases { expect_near, item }
+import ./expectations { allowed_error, expect_fair_verdict, expect_frequencies, expect_near }
+import ./generators { edgy_numbers, near_twins, outside_tolerance }
 import ./model { Subset, Whole }
-
-// Returns up to 6 items, of which about half differ from another by as little as one part in 1e13.
-// That difference is often along a third item.
-pub fn near_twins(edit rng: random.Rng) -> List<Whole> {
-  scale = 10.pow(rng.between(3, 13))
-  width = rng.between(2, 4)
-  spread = [0.0, 1.0, 8.0, 30.0, 300.0][rng.below(5)]
-  bases = List.filled_by(4, _ => List.filled_by(width, _ => rng.between(-3, 3)))
-  List.filled_by(rng.between(3, 6), _ => {
-    (a, b) = (bases[rng.below(2)], bases[rng.below(4)])
-    Whole {
-      quality: 10.0.pow(spread * (2.0 * rng.float() - 1.0)),
-      features: if rng.chance(0.5) {
-        b
-      } else {
-        List.filled_by(width, at => scale * a[at] + b[at])
-      },
-    }
-  })
-}
+import ./samples { item }
 
 // Returns a pool whose items are all outside the tolerance, if only just, with the subsets that the
-// model says it can give, and its narrowest gap. The model knows nothing of the tolerance, so it
-// can't give the chances of nearer items.
+// model says it can give, and its narrowest gap.
 fn pool_outside_tolerance(edit rng: random.Rng) -> (Pool, List<Subset>, F64) {
   loop {
-    wholes = near_twins(edit rng)
-    gap = model.narrowest_gap(wholes)
-    if gap < 1.01e-9 { continue }
+    (wholes, gap) = outside_tolerance(near_twins, edit rng)
     required = List.filled_by(rng.below(3), at => at)
     subsets = model.possible_subsets(wholes, required, [])
     if not subsets.is_empty() {
@@ -40,9 +19,6 @@ fn pool_outside_tolerance(edit rng: random.Rng) -> (Pool, List<Subset>, F64) {
     }
   }
 }
-
-// README.md gives this limit.
-pub fn allowed_error(gap: F64) -> F64 { max(1e-10, 1e-14 / gap) }
 
 test "three items that are 1e-8 apart have chances that are right to within 1e-8" {
   rows = [[0.3, 0.7, 0.1], [0.30000001, 0.7, 0.1], [0.3, 0.7, 0.10000001]]
@@ -86,7 +62,7 @@ test "subsets of near twins come up in proportion to their squared volumes" {
   var rng = random.new(each(0..60))
   (pool, subsets, _) = pool_outside_tolerance(edit rng)
   size = pool.largest_size()
-  cases.expect_frequencies(model.of_size(subsets, size), () => pool.draw(edit rng, size))
+  expect_frequencies(model.of_size(subsets, size), () => pool.draw(edit rng, size))
 }
 
 test "however near the twins are, the largest size fits the tolerance, and can be drawn" (
@@ -101,7 +77,7 @@ test "however near the twins are, the largest size fits the tolerance, and can b
     expect largest == Pool.new(pool.items.map(twin => item(twin.features))).largest_size()
     expect pool.chances(largest).sum().is_near(F64(largest), 1e-10)
     for _ in 0..10 {
-      numbers = cases.edgy_numbers(edit rng, pool.numbers_needed())
+      numbers = edgy_numbers(edit rng, pool.numbers_needed())
       expect pool.draw_with(numbers, largest).size == largest
     }
   }
@@ -112,6 +88,6 @@ test "required near twins are refused only if they're within the tolerance" (see
   for _ in 0..5 {
     wholes = near_twins(edit rng)
     positions = List.filled_by(wholes.size, at => at)
-    cases.expect_fair_verdict(wholes, rng.sample(positions, rng.between(1, 4)))
+    expect_fair_verdict(wholes, rng.sample(positions, rng.between(1, 4)))
   }
 }

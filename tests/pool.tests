@@ -1,7 +1,9 @@
 import random
 import variety { Pool }
-import ./cases { item }
+import ./expectations { expect_fair_verdict }
+import ./generators { awkward_items }
 import ./model
+import ./samples { item }
 
 test "a bad number is refused, and its item is named" {
   good = item([1.0, 0.0])
@@ -60,7 +62,7 @@ test "required items that span no volume together are refused" {
 test "the largest size is that of the largest subset with any volume" (seed: Int) {
   var rng = random.new(seed)
   for _ in 0..20 {
-    wholes = cases.awkward_items(edit rng)
+    wholes = awkward_items(edit rng)
     positions = List.filled_by(wholes.size, at => at)
     required = positions.filter(_ => rng.chance(0.2))
     banned = positions.filter(at => rng.chance(0.2) and not required.has(at))
@@ -76,9 +78,9 @@ test "the largest size is that of the largest subset with any volume" (seed: Int
 test "a required item that's named as too alike is a mix of the others" (seed: Int) {
   var rng = random.new(seed)
   for _ in 0..5 {
-    wholes = cases.awkward_items(edit rng)
+    wholes = awkward_items(edit rng)
     positions = List.filled_by(wholes.size, at => at)
-    cases.expect_fair_verdict(wholes, rng.sample(positions, rng.between(1, 4)))
+    expect_fair_verdict(wholes, rng.sample(positions, rng.between(1, 4)))
   }
 }
 

@@ -2,11 +2,9 @@
 
 import random
 import variety { Item, Pool, SwapError, Visit }
-import ./cases { expect_frequencies, item }
+import ./expectations { expect_frequencies }
 import ./model { Subset }
-import ./visits { items_a, subset }
-
-fn items_c() -> List<Item> { visits.items_b() + [item([1.0, 2.0, 2.0], 2.0)] }
+import ./samples { axes_diagonals_and_slant, five_in_a_plane, item, subset }
 
 fn expect_swaps(visit: Visit, page: [Int], dismissed: Int, pages: [Subset]) {
   var rng = random.new(1)
@@ -20,23 +18,23 @@ fn expect_refusal(visit: Visit, page: [Int], dismissed: Int, reason: SwapError) 
 }
 
 test "the dismissed item pushes its look-alikes away, even with nothing recent" {
-  pool = Pool.new(items_a())
+  pool = Pool.new(five_in_a_plane())
   expect_swaps(Visit.new(pool), [0], 0, [subset([1], 50.0), subset([2], 25.0), subset([4], 128.0)])
 }
 
 test "the dismissed item stops pushing if it has to, but its multiples stay out" {
-  pool = Pool.new(items_a())
+  pool = Pool.new(five_in_a_plane())
   expect_swaps(Visit.new(pool), [1, 0], 0, [subset([1, 2], 25.0), subset([1, 4], 72.0)])
 }
 
 test "a banned item never takes the place, even if nothing else can" {
-  pool = Pool.new(items_a())
+  pool = Pool.new(five_in_a_plane())
   expect_swaps(Visit.new(pool, banned: [4]), [1, 0], 0, [subset([1, 2], 1.0)])
   expect_refusal(Visit.new(pool, banned: [2, 4]), [1, 0], 0, :no_replacement)
 }
 
 test "the items that stay push too, and keep their places" {
-  pool = Pool.new(items_c())
+  pool = Pool.new(axes_diagonals_and_slant())
   visit = Visit.new(pool)
   expect_swaps(visit, [1, 0], 1, [subset([2, 0], 18.0), subset([4, 0], 9.0), subset([5, 0], 32.0)])
 
@@ -45,7 +43,7 @@ test "the items that stay push too, and keep their places" {
 }
 
 test "the dismissed item pushes as well as the recent ones, and no other seen item does" {
-  pool = Pool.new(items_c())
+  pool = Pool.new(axes_diagonals_and_slant())
   visit = Visit.new(pool, seen: [0], recent: each(1, Int.max_value()))
   expect_swaps(visit, [1], 1, [subset([2], 18.0), subset([4], 9.0), subset([5], 32.0)])
 
@@ -54,20 +52,20 @@ test "the dismissed item pushes as well as the recent ones, and no other seen it
 }
 
 test "the dismissed item is the last to stop pushing, even if it was seen before" {
-  pool = Pool.new(items_c())
+  pool = Pool.new(axes_diagonals_and_slant())
   seen = each([0].list(), [1, 0].list(), [0, 1, 2].list())
   pages = [subset([3, 2], 9.0), subset([4, 2], 9.0), subset([5, 2], 8.0)]
   expect_swaps(Visit.new(pool, seen: seen, recent: seen.size), [1, 2], 1, pages)
 }
 
 test "an item that isn't on the page can't be dismissed" {
-  pool = Pool.new(items_a())
+  pool = Pool.new(five_in_a_plane())
   expect_refusal(Visit.new(pool), [1, 0], 2, :not_on_page(2))
   expect_refusal(Visit.new(pool), [], 2, :not_on_page(2))
 }
 
 test "a swap names a position that isn't in the pool" {
-  pool = Pool.new(items_a())
+  pool = Pool.new(five_in_a_plane())
   visit = Visit.new(pool)
   missing = each(5, -1, Int.max_value(), Int.min_value())
   expect_refusal(visit, [0, missing], 0, :not_in_pool(missing))
@@ -76,18 +74,18 @@ test "a swap names a position that isn't in the pool" {
 }
 
 test "a page that has an item twice is refused" {
-  pool = Pool.new(items_c())
+  pool = Pool.new(axes_diagonals_and_slant())
   expect_refusal(Visit.new(pool), [1, 0, 1], each(0, 1), :repeated(1))
 }
 
 test "a required item can't be dismissed, whether it's the pool's or the visit's" {
-  pool = Pool.new(items_c(), required: [0])
+  pool = Pool.new(axes_diagonals_and_slant(), required: [0])
   dismissed = each(0, 1)
   expect_refusal(Visit.new(pool, required: [1]), [1, 0], dismissed, :required_dismissed(dismissed))
 }
 
 test "a banned item can be dismissed, but can't stay" {
-  pool = Pool.new(items_a(), banned: [0])
+  pool = Pool.new(five_in_a_plane(), banned: [0])
   visit = Visit.new(pool, banned: [3])
   banned = each(0, 3)
   expect_swaps(visit, [1, banned], banned, [subset([1, 2], 25.0), subset([1, 4], 72.0)])
@@ -95,7 +93,7 @@ test "a banned item can be dismissed, but can't stay" {
 }
 
 test "a required item that the page lacks takes the place, if it can" {
-  pool = Pool.new(items_a())
+  pool = Pool.new(five_in_a_plane())
   visit = Visit.new(pool, required: [3])
   expect_swaps(visit, [2, 1], 2, [subset([3, 1], 1.0)])
   expect_refusal(visit, [1, 0], 0, :no_replacement)
@@ -104,7 +102,7 @@ test "a required item that the page lacks takes the place, if it can" {
 }
 
 test "items that are too alike can't stay, but one of them can be dismissed" {
-  pool = Pool.new(items_c() + [item([each(1.0, -2.0, 0.0), 0.0, 0.0])])
+  pool = Pool.new(axes_diagonals_and_slant() + [item([each(1.0, -2.0, 0.0), 0.0, 0.0])])
   visit = Visit.new(pool)
   expect_refusal(visit, [0, 6, 1], 1, :too_alike(6))
 
@@ -131,7 +129,7 @@ test "an item can't take the place if it would leave one that stays within the t
 }
 
 test "a dismissed item can come back, unless the next visit has seen it" {
-  pool = Pool.new(items_c()[..3].list())
+  pool = Pool.new(axes_diagonals_and_slant()[..3].list())
   visit = Visit.new(pool)
   var rng = random.new(1)
   expect visit.swap(edit rng, [1, 0], 1) == [2, 0]

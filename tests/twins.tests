@@ -2,24 +2,7 @@
 
 import random
 import variety { Item, Pool }
-import ./cases { item }
-import ./larger { Kind, items_of }
-
-// Returns Kahan's matrix, in which each item leans away from every direction before its own. None
-// is near the span of those before it, but errors grow by a factor of 1 + `lean` at each. The first
-// feature and the qualities are there to have them taken in order.
-pub fn leaning_items(count: Size, lean: F64) -> List<Item> {
-  shrink = (1.0 - lean * lean).sqrt()
-  leaning = List.filled_by(count, row => {
-    features = List.filled_by(count, at => {
-      shrink.pow(F64(at)) * if at < row { -lean } else if at == row { 1.0 } else { 0.0 }
-    })
-
-    item([0.001 * F64(row).sqrt()] + features, 0.9999.pow(F64(row + 1)))
-  })
-
-  [item([1.0] + List.filled(count, 0.0))] + leaning
-}
+import ./samples { Kind, item, items_of, leaning_items }
 
 test "a draw of the largest size works when leaning items are each listed twice" {
   items = leaning_items(140, each(0.48, 0.493, 0.506))

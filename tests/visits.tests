@@ -2,33 +2,12 @@
 
 import random
 import variety { Item, NumbersError, Pool, PoolError, RecentError, SizeError, Visit }
-import ./cases { expect_frequencies, expect_near, item }
+import ./expectations { expect_frequencies, expect_near }
 import ./model { Subset }
-
-pub fn items_a() -> List<Item> {
-  [
-    item([1.0, 0.0]),
-    item([0.0, 1.0]),
-    item([1.0, 1.0]),
-    item([2.0, 0.0], 3.0),
-    item([3.0, 4.0], 2.0),
-  ]
-}
-
-pub fn items_b() -> List<Item> {
-  [[1.0, 0.0, 0.0], [0.0, 1.0, 0.0], [0.0, 0.0, 1.0], [1.0, 1.0, 0.0], [1.0, 0.0, 1.0]].map(
-    row => item(row)
-  )
-}
-
-pub fn over(total: F64, parts: [F64]) -> List<F64> { parts.map(part => part / total) }
-
-pub fn subset(take members: List<Int>, weight: F64) -> Subset {
-  Subset { members, log_weight: weight.ln() }
-}
+import ./samples { axes_and_diagonals, five_in_a_plane, item, over, subset }
 
 test "a seen item is shut out, and so are its multiples" {
-  pool = Pool.new(items_a())
+  pool = Pool.new(five_in_a_plane())
   expect_near(Visit.new(pool, seen: [0]).chances(size: 1), over(6.0, [0.0, 1.0, 1.0, 0.0, 4.0]))
 }
 
@@ -42,7 +21,7 @@ test "a seen item's twins are shut out even if the pool would never offer it" {
 }
 
 test "a recent item pushes away its look-alikes, even if it's banned" {
-  pool = Pool.new(items_a(), banned: if each(false, true) { [0] } else { [] })
+  pool = Pool.new(five_in_a_plane(), banned: if each(false, true) { [0] } else { [] })
   visit = Visit.new(pool, seen: [0], recent: 1)
   expect_near(visit.chances(size: 1), over(203.0, [0.0, 50.0, 25.0, 0.0, 128.0]))
   expect_near(visit.chances(), over(253.0, [0.0, 50.0, 25.0, 0.0, 128.0]))
@@ -60,7 +39,7 @@ test "a recent item whose features are all 0 pushes nothing away" {
 }
 
 test "pushing never costs a page" {
-  pool = Pool.new(items_a())
+  pool = Pool.new(five_in_a_plane())
   visit = Visit.new(pool, seen: [0], recent: 1)
   var rng = random.new(1)
   expect visit.largest_size() == 2
@@ -72,7 +51,7 @@ test "pushing never costs a page" {
 }
 
 test "the oldest entries stop pushing first, and only as many as have to" {
-  pool = Pool.new(items_b())
+  pool = Pool.new(axes_and_diagonals())
   visit = Visit.new(pool, seen: [0, 1], recent: each(3, Int.max_value()))
   expect_near(visit.chances(size: 1), over(3.0, [0.0, 0.0, 2.0, 0.0, 1.0]))
   expect_near(visit.chances(size: 2), over(5.0, [0.0, 0.0, 4.0, 3.0, 3.0]))
@@ -85,7 +64,7 @@ test "the oldest entries stop pushing first, and only as many as have to" {
 }
 
 test "a required item appears even if it was seen, and pushing items may be like it" {
-  pool = Pool.new(items_a())
+  pool = Pool.new(five_in_a_plane())
   visit = Visit.new(pool, required: [3], seen: [0, 3], recent: 2)
   var rng = random.new(1)
   expect_near(visit.chances(size: 2), over(203.0, [0.0, 50.0, 25.0, 203.0, 128.0]))
@@ -94,7 +73,7 @@ test "a required item appears even if it was seen, and pushing items may be like
 }
 
 test "a visitor who has seen everything gets nothing, and the pool and other visits are as they were" {
-  pool = Pool.new(items_a())
+  pool = Pool.new(five_in_a_plane())
   earlier = Visit.new(pool, seen: [0])
   visit = Visit.new(pool, seen: [0, 1, 2, 4], recent: 4)
   var rng = random.new(1)
@@ -106,14 +85,14 @@ test "a visitor who has seen everything gets nothing, and the pool and other vis
 }
 
 test "a negative recent is refused" {
-  pool = Pool.new(items_a())
+  pool = Pool.new(five_in_a_plane())
   recent = each(-1, Int.min_value())
   expect Visit.new(pool, recent: recent) fails RecentError.negative_recent(recent)
   expect "{RecentError.negative_recent(-1)}" == "recent has to be 0 or more, not -1"
 }
 
 test "a visit's required and banned items join its pool's" {
-  pool = Pool.new(items_a(), required: [3])
+  pool = Pool.new(five_in_a_plane(), required: [3])
   visit = Visit.new(pool, banned: [1])
   expect_near(visit.chances(size: 2), over(153.0, [0.0, 0.0, 25.0, 153.0, 128.0]))
   expect Visit.new(pool, banned: [3]) fails PoolError.required_and_banned(3)
@@ -121,7 +100,7 @@ test "a visit's required and banned items join its pool's" {
 }
 
 test "a position that isn't in the pool is refused and named, in any list" {
-  pool = Pool.new(items_a())
+  pool = Pool.new(five_in_a_plane())
   missing = each(5, -1, Int.max_value(), Int.min_value())
   expect Visit.new(pool, required: [0, missing]) fails PoolError.no_such_item(missing)
   expect Visit.new(pool, banned: [0, missing]) fails PoolError.no_such_item(missing)

@@ -2,9 +2,9 @@
 
 import random
 import variety { Pool, Visit }
-import ./any_visit
-import ./cases { item }
+import ./generators { edgy_numbers, outside_tolerance, possible_request, sizes_of, visit_for }
 import ./model { Subset, Whole }
+import ./samples { item }
 
 test "the difference of near twins isn't drawn with both of them" {
   rows = [
@@ -39,16 +39,9 @@ fn twins_and_differences(edit rng: random.Rng) -> List<Whole> {
   rows.map(features => Whole { quality: 10.0.pow(spread * rng.float()), features })
 }
 
-fn items_outside_tolerance(edit rng: random.Rng) -> List<Whole> {
-  loop {
-    wholes = twins_and_differences(edit rng)
-    if model.narrowest_gap(wholes) >= 1.01e-9 { return wholes }
-  }
-}
-
 fn expect_only(subsets: [Subset], edit rng: random.Rng, draw_with: fn([F64]) -> List<Int>) {
   for _ in 0..40 {
-    drawn = draw_with(cases.edgy_numbers(edit rng, 10))
+    drawn = draw_with(edgy_numbers(edit rng, 10))
     expect subsets.any(subset => subset.members == drawn)
   }
 }
@@ -56,16 +49,16 @@ fn expect_only(subsets: [Subset], edit rng: random.Rng, draw_with: fn([F64]) -> 
 test "outside the tolerance, no random numbers give a subset without volume" (seed: Int) {
   var rng = random.new(seed)
   for _ in 0..5 {
-    wholes = items_outside_tolerance(edit rng)
-    (pool, request) = any_visit.possible_request(wholes, edit rng)
+    (wholes, _) = outside_tolerance(twins_and_differences, edit rng)
+    (pool, request) = possible_request(wholes, edit rng)
     subsets = model.possible_subsets(wholes, pool.required, pool.banned)
     expect_only(subsets, edit rng, numbers => pool.draw_with(numbers))
     for size in pool.required.size..=pool.largest_size() {
       expect_only(subsets, edit rng, numbers => pool.draw_with(numbers, size))
     }
 
-    visit = any_visit.visit_for(pool, request)
-    for size in any_visit.sizes_of(visit) {
+    visit = visit_for(pool, request)
+    for size in sizes_of(visit) {
       expect_only(request.subsets(size), edit rng, numbers => visit.draw_with(numbers, size))
     }
   }

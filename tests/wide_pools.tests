@@ -2,8 +2,8 @@
 
 import random
 import variety { Item, Pool, Visit }
-import ./cases { expect_frequencies, expect_near, item }
-import ./visits { over, subset }
+import ./expectations { expect_frequencies, expect_near }
+import ./samples { item, over, subset }
 
 // Returns an item of 12 features, of which the rest are 0.
 fn wide_item(first_features: [F64], quality: F64 = 1.0) -> Item {
