@@ -372,3 +372,20 @@ Multiples are tested on both sides of their limits. Scripts check that:
   swaps take at most half. That script is slow/many_features.stet, which you build and run by hand.
 - With 250 articles, a page and a swap take at most half too, even with twins, blanks or mixes.
 - A swap takes at most twice as long as a visit with lists and its draw.
+
+## Where things are
+| Path | What's there |
+|-|-|
+| variety.stet, visit.stet, swap.stet | The public calls, and the claims that are proved of them. |
+| checks.stet | The checks on a request, and most of the refusals. |
+| prepare.stet | Making a pool from items that have been checked. |
+| offer.stet | What a visit has left to offer, and which recent items push. |
+| ways.stet, kernel.stet | The ways for a visit to weigh its items, and when each is taken. |
+| draw.stet | Draws and chances. |
+| numerics/ | The arithmetic, with each threshold beside the code that uses it. |
+| X.tests, beside X.stet | Tests that look at that file's private parts. |
+| tests/ | Tests of the public calls. Their helpers are model.tests, generators.tests, samples.tests and expectations.tests. |
+| test/ | Scripts that time large pools, and one that imports the package. |
+| slow/ | A script that takes minutes, which you build and run by hand. |
+
+`stet prove --thorough` checks the proofs, and `stet test --thorough --scripts` runs the tests.

@@ -96,24 +96,6 @@ test "however near the twins are, a swap is only refused for items within the to
   }
 }
 
-test "a swap is quick and exact when the page's items far outweigh the rest" {
-  best = each(1e2, 1e3, 1e4)
-  wholes = [
-    Whole { quality: best, features: [3, 4, 1, 2] },
-    Whole { quality: best, features: [1, -2, 5, 1] },
-    Whole { quality: best, features: [-2, 4, -10, -2] },
-    Whole { quality: best, features: [4, 2, 6, 3] },
-    Whole { quality: 1.0, features: [1, 0, 0, 0] },
-    Whole { quality: 2.0, features: [0, 1, 1, 0] },
-    Whole { quality: 3.0, features: [1, 1, 1, -7] },
-  ]
-  pool = Pool.new(model.as_items(wholes))
-  visit = Visit.new(pool)
-  pages = Request { wholes, required: [], banned: [], seen: [], recent: 0 }.swaps([1, 0], 1)
-  expect visit.after_dismissing([1, 0], 1).is_quick()
-  expect_near(visit.swap_chances([1, 0], 1), model.item_chances(pages, wholes.size))
-}
-
 test "in a larger pool, a swap's chances are those of a visit that requires the items that stay" {
   var rng = random.new(1)
   kind = each(Kind.scattered, :one_hot, :flat)

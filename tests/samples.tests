@@ -34,6 +34,18 @@ pub fn axes_diagonals_and_slant() -> List<Item> {
   axes_and_diagonals() + [item([1.0, 2.0, 2.0], 2.0)]
 }
 
+// Returns 300 items of 12 features, rated 1 to 5, which span `rank` directions.
+pub fn rated_items(rank: Size) -> List<Item> {
+  var rng = random.new(1)
+  List.filled_by(300, _ => {
+    parts = List.filled_by(rank, _ => rng.normal())
+    Item {
+      quality: F64(rng.between(1, 5)),
+      features: List.filled_by(12, at => F64(at + 1) * parts[at % rank]),
+    }
+  })
+}
+
 pub type Kind = scattered | clustered | one_hot | smooth | staircase | flat
 
 // Returns 120 items of 40 features each.

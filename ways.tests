@@ -1,6 +1,44 @@
-// Generated catalogs, in which paging should never have to start again from the items.
+// Which visits take a shortcut. Paging through the generated catalogs should never have to start
+// again from the items.
 
 import ./tests/expectations { expect_near }
+import ./tests/model { Request, Whole }
+import ./tests/samples { rated_items }
+
+fn Visit.is_quick(self) -> Bool { @all_pushing.way is not :items(_) }
+
+test "an ordinary visit works from its pool's summary" {
+  pool = Pool.new(rated_items(each(12, 7)), required: [0])
+  seen = List.filled_by(100, at => 100 + at)
+  expect Visit.new(pool, [1, 2], [3, 4], seen, recent: each(0, 3, 100)).is_quick()
+}
+
+test "a visit doesn't trust the summary once an item that outweighed the rest is gone" {
+  var items = rated_items(12)
+  items[0].quality = 2e5
+  pool = Pool.new(items)
+  expect Visit.new(pool, banned: [1]).is_quick()
+  expect not Visit.new(pool, banned: [0]).is_quick()
+}
+
+test "a swap is quick and exact when the page's items far outweigh the rest" {
+  best = each(1e2, 1e3, 1e4)
+  wholes = [
+    Whole { quality: best, features: [3, 4, 1, 2] },
+    Whole { quality: best, features: [1, -2, 5, 1] },
+    Whole { quality: best, features: [-2, 4, -10, -2] },
+    Whole { quality: best, features: [4, 2, 6, 3] },
+    Whole { quality: 1.0, features: [1, 0, 0, 0] },
+    Whole { quality: 2.0, features: [0, 1, 1, 0] },
+    Whole { quality: 3.0, features: [1, 1, 1, -7] },
+  ]
+  pool = Pool.new(model.as_items(wholes))
+  visit = Visit.new(pool)
+  pages = Request { wholes, required: [], banned: [], seen: [], recent: 0 }.swaps([1, 0], 1)
+  swapping = visit.after_dismissing([1, 0], 1)
+  expect swapping.is_quick()
+  expect_near(swapping.chances(size: 2), model.item_chances(pages, wholes.size))
+}
 
 // Returns the chances that a new pool gives, with the pushing items required and then left out.
 fn chances_from_new_pool(visit: Visit, size: Int) -> List<F64> {
