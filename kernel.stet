@@ -1,6 +1,48 @@
-// The modes that a draw chooses from, once a plan has been followed to its end.
+// The modes that a draw chooses from, first as a plan and then worked out. A *mode* is an
+// eigenvalue and its eigenvector. Plan and Way each have a case for each of the ways in ways.stet.
 
 part of variety
+
+// A way that has been followed far enough to know how many modes there are.
+type Plan =
+  | pool_modes(Size, Frozen<List<Mode>>)
+  | summary(Remainder, Factors)
+  | dot_products(Groups, Gram)
+  | items(Groups, Factors)
+
+fn Plan.mode_count(self) -> Int {
+  match self {
+    :pool_modes(_, modes) => modes.value.size
+    :summary(_, factors) | :items(_, factors) => factors.mode_count()
+    :dot_products(_, gram) => gram.size()
+  }
+}
+
+spec fn Plan.candidate_count(self) -> Int {
+  match self {
+    :pool_modes(count, _) => count
+    :summary(remainder, _) => remainder.open_rows.size
+    :dot_products(groups, _) | :items(groups, _) => groups.member_count()
+  }
+}
+
+// Its two halves have the same number of rows.
+spec fn Plan.is_consistent(self) -> Bool {
+  match self {
+    :pool_modes(count, modes) => every mode in modes.value { mode.shape.size == count }
+    :summary(remainder, factors) => factors.row_count == remainder.summary.mode_count()
+    :dot_products(groups, gram) => gram.size() == groups.count()
+    :items(groups, factors) => factors.row_count == groups.count()
+  }
+}
+
+// Whether it could be a plan for this many of the pool's candidates.
+spec fn Plan.fits(self, pool: Pool, candidate_count: Int) -> Bool {
+  @is_consistent()
+    and @candidate_count() == candidate_count
+    and (if self is :pool_modes(count, _) { count == pool.candidates.size })
+    and if self is :summary(left, _) { left.summary.width == feature_count(pool.items) }
+}
 
 // The modes' shapes are left as the way found them, since a draw only needs a few spread out.
 type Kernel { way: Way, modes: Frozen<List<Mode>>, pushing: List<Int> }

@@ -1,5 +1,5 @@
 // The items that a visit may add to its required ones, and which of its recent items push.
-// ways.stet says how they're weighed.
+// Offers are made in ways.stet, since that takes choosing how to weigh them.
 
 part of variety
 
@@ -11,86 +11,6 @@ type Offer {
 }
   claim all_exist(@pool.items, @candidates) and all_exist(@pool.items, @spanning)
   claim @unpushed.fits(@pool, @candidates.size)
-
-// Offers all that the pool does, beside its own required items.
-fn Offer.whole(pool: Pool) -> Offer {
-  from pool
-  claim identical(result.pool, pool) and result.candidates == pool.candidates
-  claim result.room() == pool.kernel.mode_count()
-
-  unpushed = Plan.pool_modes(pool.candidates.size, pool.kernel.modes)
-  Offer { pool, candidates: pool.candidates, spanning: pool.spanning, unpushed }
-}
-
-// Offers the pool's candidates, except for banned ones and multiples of seen or required ones.
-fn Offer.new(pool: Pool, required: [Int], banned: [Int], seen: [Int]) -> Offer fails PoolError {
-  from pool
-  proved require all_exist(pool.items, required),
-    all_exist(pool.items, banned),
-    all_exist(pool.items, seen)
-  claim succeeds or (fails :required_too_alike(at) and required.has(at))
-  claim if succeeds { identical(result.pool, pool) }
-  claim if succeeds { required.size + result.room() <= feature_count(pool.items) }
-  claim if succeeds {
-    every at in result.candidates {
-      pool.candidates.has(at) and not banned.has(at) and not seen.has(at)
-    }
-  }
-
-  var is_shut_out = pool.multiples.flags_for(seen + required)
-  for at in banned { is_shut_out[at] = true }
-
-  (open, remainder) = pool.open_to_shortcut(is_shut_out)
-  if pool.shortcut_plan(open, remainder, required, needed: required.size) is some(unpushed) {
-    spanning = if unpushed is :dot_products(groups, _) { groups.leaders } else { pool.spanning }
-    return Offer { pool, candidates: open, spanning, unpushed }
-  }
-
-  // Only the items can show that a required one is too alike, and name it as a new pool would.
-  candidates = pool.candidates.filter(at => not is_shut_out[at])
-  groups = grouped(pool.items, pool.multiples.twins, candidates)
-  span = pool.span(required, groups.leaders, needed: required.size)
-  check_spanned(span, required)
-  spanning = span.spanning.map(row => groups.leaders[row])
-  Offer { pool, candidates, spanning, unpushed: items_plan(groups, span) }
-}
-
-// Returns what's left on offer when these items are always fixed, or none if the summary can't say.
-// They must include the required ones. A new offer would take them out of the summary, and so would
-// be slow if they outweigh the rest, as the items on a page often do.
-fn Offer.beside(self, fixed: [Int]) -> Offer? {
-  from self
-  proved require all_exist(@pool.items, fixed)
-  claim if result is some(left) { identical(left.pool, @pool) }
-  claim if result is some(left) {
-    every at in left.candidates { @candidates.has(at) and not fixed.has(at) }
-  }
-
-  remainder = try @remainder()
-  is_multiple = @pool.multiples.flags_for(fixed)
-  open =
-    List.filled_by(@candidates.size, row => row).filter(row => not is_multiple[@candidates[row]])
-  unpushed = try @pool.summary_plan(remainder.narrowed(open), fixed, needed: fixed.size)
-  Offer {
-    pool: @pool,
-    candidates: open.map(row => @candidates[row]),
-    spanning: @spanning,
-    unpushed,
-  }
-}
-
-// Returns the summary of just the candidates, unless the offer has had to do without one.
-fn Offer.remainder(self) -> Remainder? {
-  claim if result is some(left) {
-    left.summary.width == feature_count(@pool.items) and left.open_rows.size == @candidates.size
-  }
-
-  match @unpushed {
-    :pool_modes(count, _) => @pool.shortcuts.summary?.without([], List.filled_by(count, row => row))
-    :summary(remainder, _) => remainder
-    :dot_products(_, _) | :items(_, _) => none
-  }
-}
 
 // The most items that a draw can take from the offer.
 fn Offer.room(self) -> Int { @unpushed.mode_count() }
@@ -114,17 +34,6 @@ fn Offer.likely_room(self, fixed: [Int]) -> Int {
   proved require all_exist(@pool.items, fixed)
 
   @pool.span(fixed, @spanning).added()
-}
-
-fn Offer.plan(self, fixed: [Int]) -> Plan {
-  proved require all_exist(@pool.items, fixed)
-  claim result.fits(@pool, @candidates.size)
-
-  @pool.shortcut_plan(@candidates, @remainder(), fixed, needed: 0) else {
-    groups = grouped(@pool.items, @pool.multiples.twins, @candidates)
-    span = @pool.span(fixed, groups.leaders)
-    items_plan(groups, span)
-  }
 }
 
 fn Offer.kernel(self, required: [Int], pushing: [Int]) -> Kernel {

@@ -82,12 +82,7 @@ pub fn Visit.new(
 
   if recent < 0 { fail RecentError.negative_recent(recent) }
 
-  offer = if kept.size == pool.required.size and banned.is_empty() and seen.is_empty() {
-    Offer.whole(pool)
-  } else {
-    Offer.new(pool, kept, all_banned, seen)
-  }
-
+  offer = Offer.new(pool, kept, all_banned, seen)
   Visit.from_offer(offer, kept, all_banned, seen, recent)
 }
 

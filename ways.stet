@@ -7,11 +7,14 @@
 //    one. It gives up if rounding could show, as when a visit removes nearly all of a direction.
 // 3. `dot_products` works with a row for each item, however many features there are. A pool keeps
 //    them in place of a summary if each item has a direction of its own. It gives up if a fixed
-//    item isn't one of those, or if what's left of a group of twins is too weak.
+//    item is one that the pool left out, or if what's left of a group of twins is too weak.
 // 4. `items` starts again from the items, as a new pool would, and never gives up. With far more
 //    features than items, the pool keeps a basis in place of a summary, to make this quicker.
 //
-// The second and third are the *shortcuts*. Their limits are in numerics/, beside the arithmetic.
+// The second and third are the *shortcuts*, and their limits are in numerics/, beside the
+// arithmetic. Below, `modes_and_shortcuts` decides which a pool keeps, `Offer.new` takes a way with
+// nothing pushing, `Offer.plan` takes one with items pushing, and a swap first tries
+// `Offer.beside`.
 
 part of variety
 
@@ -74,45 +77,93 @@ fn modes_and_shortcuts(
   (modes, Shortcuts { summary, gram: none, basis: none, group_of: [] })
 }
 
-// A way that has been followed far enough to know how many modes there are.
-type Plan =
-  | pool_modes(Size, Frozen<List<Mode>>)
-  | summary(Remainder, Factors)
-  | dot_products(Groups, Gram)
-  | items(Groups, Factors)
+// Offers the pool's candidates, except for banned ones and multiples of seen or required ones. The
+// required and banned items include the pool's.
+fn Offer.new(pool: Pool, required: [Int], banned: [Int], seen: [Int]) -> Offer fails PoolError {
+  from pool
+  proved require all_exist(pool.items, required),
+    all_exist(pool.items, banned),
+    all_exist(pool.items, seen)
+  claim succeeds or (fails :required_too_alike(at) and required.has(at))
+  claim if succeeds { identical(result.pool, pool) }
+  claim if succeeds { required.size + result.room() <= feature_count(pool.items) }
+  claim if succeeds {
+    every at in result.candidates {
+      pool.candidates.has(at) and not banned.has(at) and not seen.has(at)
+    }
+  }
 
-fn Plan.mode_count(self) -> Int {
-  match self {
-    :pool_modes(_, modes) => modes.value.size
-    :summary(_, factors) | :items(_, factors) => factors.mode_count()
-    :dot_products(_, gram) => gram.size()
+  if required.size == pool.required.size and banned == pool.banned and seen.is_empty() {
+    unpushed = Plan.pool_modes(pool.candidates.size, pool.kernel.modes)
+    return Offer { pool, candidates: pool.candidates, spanning: pool.spanning, unpushed }
+  }
+
+  var is_shut_out = pool.multiples.flags_for(seen + required)
+  for at in banned { is_shut_out[at] = true }
+
+  (open, remainder) = pool.open_to_shortcut(is_shut_out)
+  if pool.shortcut_plan(open, remainder, required, needed: required.size) is some(unpushed) {
+    spanning = if unpushed is :dot_products(groups, _) { groups.leaders } else { pool.spanning }
+    return Offer { pool, candidates: open, spanning, unpushed }
+  }
+
+  // Only the items can show that a required one is too alike, and name it as a new pool would.
+  candidates = pool.candidates.filter(at => not is_shut_out[at])
+  groups = grouped(pool.items, pool.multiples.twins, candidates)
+  span = pool.span(required, groups.leaders, needed: required.size)
+  check_spanned(span, required)
+  spanning = span.spanning.map(row => groups.leaders[row])
+  Offer { pool, candidates, spanning, unpushed: items_plan(groups, span) }
+}
+
+// Plans for the offer's candidates again, with items that push among the fixed ones. Those needn't
+// add directions.
+fn Offer.plan(self, fixed: [Int]) -> Plan {
+  proved require all_exist(@pool.items, fixed)
+  claim result.fits(@pool, @candidates.size)
+
+  @pool.shortcut_plan(@candidates, @remainder(), fixed, needed: 0) else {
+    groups = grouped(@pool.items, @pool.multiples.twins, @candidates)
+    span = @pool.span(fixed, groups.leaders)
+    items_plan(groups, span)
   }
 }
 
-spec fn Plan.candidate_count(self) -> Int {
-  match self {
-    :pool_modes(count, _) => count
-    :summary(remainder, _) => remainder.open_rows.size
-    :dot_products(groups, _) | :items(groups, _) => groups.member_count()
+// Returns what's left on offer when these items are always fixed, or none if the summary can't say.
+// They must include the required ones. A new offer would take them out of the summary, and so would
+// be slow if they outweigh the rest, as the items on a page often do.
+fn Offer.beside(self, fixed: [Int]) -> Offer? {
+  from self
+  proved require all_exist(@pool.items, fixed)
+  claim if result is some(left) { identical(left.pool, @pool) }
+  claim if result is some(left) {
+    every at in left.candidates { @candidates.has(at) and not fixed.has(at) }
+  }
+
+  remainder = try @remainder()
+  is_multiple = @pool.multiples.flags_for(fixed)
+  open =
+    List.filled_by(@candidates.size, row => row).filter(row => not is_multiple[@candidates[row]])
+  unpushed = try @pool.summary_plan(remainder.narrowed(open), fixed, needed: fixed.size)
+  Offer {
+    pool: @pool,
+    candidates: open.map(row => @candidates[row]),
+    spanning: @spanning,
+    unpushed,
   }
 }
 
-// Its two halves have the same number of rows.
-spec fn Plan.is_consistent(self) -> Bool {
-  match self {
-    :pool_modes(count, modes) => every mode in modes.value { mode.shape.size == count }
-    :summary(remainder, factors) => factors.row_count == remainder.summary.mode_count()
-    :dot_products(groups, gram) => gram.size() == groups.count()
-    :items(groups, factors) => factors.row_count == groups.count()
+// Returns the summary of just the candidates, unless the offer has had to do without one.
+fn Offer.remainder(self) -> Remainder? {
+  claim if result is some(left) {
+    left.summary.width == feature_count(@pool.items) and left.open_rows.size == @candidates.size
   }
-}
 
-// Whether it could be a plan for this many of the pool's candidates.
-spec fn Plan.fits(self, pool: Pool, candidate_count: Int) -> Bool {
-  @is_consistent()
-    and @candidate_count() == candidate_count
-    and (if self is :pool_modes(count, _) { count == pool.candidates.size })
-    and if self is :summary(left, _) { left.summary.width == feature_count(pool.items) }
+  match @unpushed {
+    :pool_modes(count, _) => @pool.shortcuts.summary?.without([], List.filled_by(count, row => row))
+    :summary(remainder, _) => remainder
+    :dot_products(_, _) | :items(_, _) => none
+  }
 }
 
 // Returns the candidates that a shortcut would offer, and the summary of just those, if there is
