@@ -1,8 +1,18 @@
 # variety
-Draws random subsets in which similar items seldom appear together, such as a page of suggestions
-that changes on each visit without showing five nearly identical things.
+This Stet package draws random subsets in which similar items seldom appear together. Use it for a
+page of suggestions that changes on each visit without showing five nearly identical things. You
+give each item a quality and some features, and it favors good items whose features differ.
 
-Add this folder to your program with `stet add DIR local/variety`, and then:
+## Draw a page
+Make a program and add the package to it, with this folder's path in place of DIR:
+
+```sh
+stet new shop tool empty
+cd shop
+stet add DIR local/variety
+```
+
+Put this in src/main.stet, and run it with `stet run`:
 
 ```stet
 import local/variety { Item, Pool }
@@ -22,13 +32,40 @@ fn main() {
   pool = Pool.new(items, required: [4], banned: [3])
   var rng = random.new(Random.bytes(8).load_le64(0))
   page = pool.draw(edit rng, size: 3)
-  Console.print(page.map(at => names[at]).join(", "))  // Nearly always one pizza, ramen and sorbet.
+  Console.print(page.map(at => names[at]).join(", "))
   Console.print("{pool.chances(size: 3).map(chance => chance.round_to(2))}")
 }
 ```
 
-demo/main.stet is a longer example. Build it with `stet build demo/main.stet -o tmp/demo`.
+It prints a page, which nearly always has one of the two pizzas, and then each item's chance:
 
+```text
+funghi, ramen, sorbet
+[0.51, 0.49, 0.99, 0, 1]
+```
+
+demo/main.stet is a longer example, which you can run from this folder with
+`stet run demo/main.stet`.
+
+## What you can rely on
+**These rules are proved,** for any items and any random numbers:
+
+- A draw of a fixed size has exactly that many items. Every draw has all the required items, no
+  banned one, no item twice and no two items with identical features.
+- A size that's larger than `largest_size()` is refused, and the refusal gives that size.
+- A draw for a visitor never has an item that they've seen, unless it's required.
+- A swap changes only the dismissed item's place on the page.
+- Every call ends, and can only panic in two ways, which both depend on floating-point arithmetic.
+
+**The arithmetic is only tested,** against a slow model that works out small pools exactly. So it
+isn't proved that look-alikes seldom appear together, that the reported chances are right, that
+`largest_size()` is the most that the features support, or that those two panics never happen. In
+the tests, chances are right to within 1e-10 unless an item is very nearly a mix of others without
+being one. Speed is only tested too.
+
+[What's proved](#whats-proved) and [What's only tested](#whats-only-tested) give the full lists.
+
+## A pool's calls
 | Call | What it does |
 |-|-|
 | `Pool.new(items, required, banned)` | Checks and prepares the items. The last two are optional. It fails with a `PoolError` that names the item at fault. |
@@ -159,8 +196,9 @@ Each item is a vector that points along its features and is as long as its quali
 chance is in proportion to the square of the volume that its vectors span. This is a determinantal
 point process, or with a fixed size a k-DPP.
 
-- **Only the direction of the features counts.** `[1, 2]`, `[2, 4]` and `[-1, -2]` are all alike. To
-  tell opposites apart, give every item one more feature with the same value.
+- **Only the direction of the features counts.** `[1, 2]`, `[2, 4]` and `[-1, -2]` are all alike,
+  and such exact multiples are called *twins*. To tell opposites apart, give every item one more
+  feature with the same value.
 - **Twice the quality is four times the weight.** Any finite quality of 0 or more will do. An item
   whose quality is 0 is never drawn unless it's required.
 - **With a free size, higher qualities give larger subsets,** and a subset may be empty. The sum of
@@ -215,53 +253,57 @@ These are for paging, with a new visit for each page of 10, the earlier pages se
 | 2,000 items of 1,536 features | 21 s | under 1 ms | 19 s | 19 s |
 
 ### When a visit is slow
-A visit with no lists uses its pool's own weights, so it's never slow. Any other visit, and any
-swap, works out new ones. Its answers are as exact whichever way it does that.
+Most visits and swaps take a small part of the time of a new pool, and a visit with no lists is
+never slow. In the cases below they can take about as long as a new pool, which is seconds for a
+large one. Their answers are just as exact.
 
-**Most pools keep a summary,** with a row for each direction. Working from it takes time in
-proportion to the cube of the number of features. That's quick if there are far more items than
-features, but **about as slow as a new pool if the two counts are close,** as in the last row above.
+**In these catalogs, every swap and every visit with a list is slow.** Unless it says otherwise,
+each takes from half to about twice as long as a new pool.
 
-Where the summary's rounding errors could show, a visit starts again from the items, and takes from
-half to about twice as long as a new pool. That happens when:
+- **There are about as many features as items,** as in the table's last row. A visit's time grows
+  with the cube of the number of features, so use fewer of them, such as a shorter embedding.
+- **The qualities or the features differ hugely in size.** A few items may be a million times better
+  than the rest, or one feature may be 100,000 times the size of the others. Milder cases multiply,
+  so a year as a feature together with qualities of 1/rank is enough. Scale each feature to about
+  the size of the others, and keep the qualities closer together, as by taking their square roots.
+- **Some features are mixes of others, but have been rounded,** as when they were stored in 32 bits.
+  Leave out a feature that's worked out from the others, such as their total.
 
-- **Some direction is very weak,** at under about 1e-5 of the pool's total quality, which is the
-  root of the sum of the squares and includes items that the visit leaves out. A few items may be a
-  million times better than the rest, or a feature may be 100,000 times the size of the others. The
-  two multiply, so a year together with qualities of 1/rank is enough. If it's true of the pool
-  itself, every visit with a list is slow. So is every such visit if items lie just off the others'
-  span, as 32-bit features that are mixes of each other do.
-- **The visit removes all of a direction, or very nearly.** It may ban, require or have seen the
-  last item with some tag, or leave fewer items than the pool has directions. The limit is reached
-  when the factors by which the directions' weights fall add up to 1e8, so one direction can fall to
-  1e-8 of its weight, or a hundred to 1e-6.
-- **Required or pushing items are nearly mixes of each other,** but not exactly. The limit is a
-  distance of 1e-8 to 1e-6. It's up to 1e-3 in a pool with weak directions, if much of the quality
-  lies along those items' differences.
-- **It's refused as `required_too_alike`,** unless the features are identical. It names the same
-  item as a new pool would.
+**With more features than items, it depends on the items.** If none is nearly a mix of the others
+and their qualities are close, as with the articles above, a visit is quick. Its time grows with the
+cube of the number of items, and each draw or call of `chances` does part of that work again.
 
-**Two kinds of pool have no summary,** and use a shortcut instead. Here, twins count as one item,
-and items that the pool bans or that have a quality of 0 don't count.
+A visit to the articles takes about 4 s instead, or a quarter of the pool's time, in these cases:
 
-- **If each item has a direction of its own,** as the articles do, a visit's time grows with the
-  cube of the number of items, and the features hardly matter. Each draw or call of `chances` then
-  does part of that work again. It needs the weakest direction to have at least 1e-4 of the
-  strongest's weight, even after the visit bans some of an item's twins. The pool's required items
-  must be at least 1e-3 from each other's span, and no item that doesn't count may push or be
-  required by the visit.
-- **Failing that, with at least twice as many features as items,** a visit costs as much as starting
-  again with only as many features as items. That's about 4 s for the articles, if their qualities
-  are 1/rank or one is a scaled copy of another. It starts again from all the features if some items
-  are within about 1e-7 of the others' span without being in it, or to refuse a required item. With
-  fewer features than that, it always does.
+- Their qualities are far apart, as with 1/rank. Keep them closer together.
+- One is a scaled copy of another, or the visit bans one and leaves a far worse twin. Drop the
+  copies.
+- One that's recent, or that the visit requires, has a quality of 0 or is banned by the pool. Ban
+  withdrawn articles in the visit instead.
+- The pool's required ones are nearly alike.
 
-If items have to stop pushing for a size, each call with that size works its weights out again. In
-the slow cases, that can take as long as a new pool too, or a few times that.
+Those cases take about as long as a new pool if there are fewer than twice as many features as
+items. So does any visit with a list if some items are very nearly mixes of others without being so.
+
+**In any other catalog, only these visits are slow,** and take from half to about twice as long as a
+new pool:
+
+- **The visit takes away the last items of some kind.** It may ban, require or have seen the last
+  item with some tag, or items that far outweigh the rest, or leave fewer items than the pool's
+  largest size. If every visitor has the same bans, give them to `Pool.new` instead.
+- **Its required or recent items are very nearly mixes of each other,** without being so. Near
+  copies that differ by a millionth can do it, or by a thousandth if the qualities or the features
+  differ a lot in size. Merge near copies before you make the pool.
+- **It's refused as `required_too_alike`.** That refusal is slow in the articles too, but it's
+  always quick if the features are identical.
+
+If items have to stop pushing for a size, each call with that size weighs the items again. In the
+slow cases, that can take as long as a new pool too, or a few times that. To avoid it, keep `recent`
+plus the size of the page below `largest_size()`.
 
 A swap is slow in the same cases, with the items on its page taken as required, even if its visit
-has no lists. But having nearly all of a direction on the page only makes it slow if the page is of
-the largest size, or the dismissed item is a mix of those that stay.
+has no lists. But having the last items of some kind on the page only makes it slow if the page is
+of the largest size, or the dismissed item is a mix of those that stay.
 
 ## What's proved
 Every call ends, and no index or integer in it is ever out of range. A pool's `chances` never
@@ -270,7 +312,7 @@ panics. Just two panics aren't ruled out, and both depend on floating-point arit
 draw or a swap panics if no item has any weight left before it's full.
 
 The rules below hold for every call that doesn't panic, whatever the random numbers are. In them,
-*identical* features are equal number for number. It's only tested that multiples, such as `[1, 2]`
+*identical* features are equal number for number. It's only tested that other twins, such as `[1, 2]`
 and `[2, 4]`, are kept apart too, and that look-alikes seldom appear together.
 
 **Making a pool**
