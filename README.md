@@ -312,8 +312,8 @@ panics. Just two panics aren't ruled out, and both depend on floating-point arit
 draw or a swap panics if no item has any weight left before it's full.
 
 The rules below hold for every call that doesn't panic, whatever the random numbers are. In them,
-*identical* features are equal number for number. It's only tested that other twins, such as `[1, 2]`
-and `[2, 4]`, are kept apart too, and that look-alikes seldom appear together.
+*identical* features are equal number for number. It's only tested that other twins, such as
+`[1, 2]` and `[2, 4]`, are kept apart too, and that look-alikes seldom appear together.
 
 **Making a pool**
 - It's refused if a quality or a feature is invalid, the feature counts differ, a position isn't in

@@ -137,6 +137,8 @@ fn Source.repair(self, edit subset: List<Int>) {
   for _ in @required.size..subset.size {
     invariant subset.size == old subset.size and subset[..@required.size] == @required
     invariant is_allowed(@items, [], subset)
+
+    // A replacement is held to the same rules as a pick.
     invariant every at in subset {
       @required.has(at) or (@candidates.has(at) and is_new(@items, @seen, at))
     }

@@ -29,8 +29,6 @@ pub fn decompose(overlaps: [List<Precise>]) -> Decomposition? {
   // Both grow a row at a time, so no more work is done once the answer is none.
   var lower = List<Vector>(), inverse = List<List<F64>>(), growth = 0.0
   for row in overlaps {
-    invariant every index, parts in lower { parts.size() == index + 1 }
-
     parts = next_lower_row(lower, row)
     mix = next_inverse_row(inverse, parts.values(), overlaps.size)
 

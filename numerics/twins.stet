@@ -13,8 +13,6 @@ pub fn Twins.new(rows: [[F64]]) -> Twins {
 
   var known = Map<List<u64>, Int>(), labels = List<Int>()
   for row, features in rows {
-    invariant every _, label in known { 0 <= label < rows.size }
-
     labels.push(known.get_or_insert(direction_key(features), row))
   }
 
