@@ -46,7 +46,7 @@ pub fn check_pages(pool: Pool, page_count: Int, limit: Duration) {
 
 // Checks that 20 pages and their swaps each take at most a twentieth of a pool of 100,000's time.
 //
-// Each imbalance has a script of its own, named *_paging.stet. One takes about half a minute, and a
+// Each imbalance has a script of its own, named *_paging.stet. One takes over half a minute, and a
 // script that takes over a minute belongs in slow/, which the gate doesn't run.
 pub fn check_catalog(imbalance: Imbalance) {
   var rng = random.new(1)
